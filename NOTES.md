@@ -1,0 +1,19 @@
+# Notes
+
+## Open questions
+- May a pinned frame be reshot? Here it may: it gets a new picture but doesn't move, so it still
+  meets its dialogue. Cutting it is refused.
+- Has a pinned frame moved if it slides along a hold, so that its old number still shows the same
+  picture? Here it has, and the edit is refused.
+- How does the playback software want its files named? Here they're 000001.jpg and up. Six digits
+  keep them in order by name, so an edit that would pass frame 999,999 is refused.
+
+## Rules that must always hold
+1. A picture that I captured is never altered or lost, even once no frame uses it.
+2. Every frame that's marked ready shows what my current edit says, whenever the tool is killed or
+   the power fails.
+3. A sequence that's marked finished has no gaps and no leftover files.
+4. A frame that I pinned to dialogue never moves. An edit that would move it changes nothing.
+5. An update touches only the frames that are wrong, and after a kill it goes straight to my newest
+   edit.
+6. An edit is saved whole or not at all, and two at once don't undo each other.
