@@ -1,0 +1,76 @@
+// Translates an animator's edit into a list of which picture fills each moment.
+import ./spans { FrameCount, FrameNumber, Span, max_frames }
+
+// Pictures are numbered from 1, in the order in which they were captured.
+pub type PictureId = distinct Int
+
+// All of an edit's frame numbers are those from before it, apart from where a move ends up.
+pub type Edit =
+  // `cut` is taken out in the same edit, so that the frames after both can stay where they are.
+  | insert(at: Int, pictures: List<PictureId>, exposures: FrameCount, cut: Span?)
+  | hold(frame: FrameNumber, extra: FrameCount, cut: Span?)
+  | reshoot(span: Span, picture: PictureId)
+  | cut(span: Span)
+  | move(span: Span, to: FrameNumber)
+
+// A frame of the edited sequence. `was` is its number before the edit, or none if it's new.
+pub data Slot { picture: PictureId, was: Int? = none }
+
+pub type Misfit = no_such_frame(frame: Int, length: Int) | too_long
+
+pub Misfit is Shown {
+  fn text(self) -> Text {
+    match self {
+      :no_such_frame(frame, length) =>
+        "there's no frame {frame}: the shot has {length.with_noun("frame", "frames")}"
+      :too_long => "playback files can't be numbered past {max_frames}"
+    }
+  }
+}
+
+pub fn rearrange(frames: [PictureId], change: Edit) -> List<Slot> {
+  slots = List.filled_by(frames.size, at => Slot { picture: frames[at], was: at + 1 })
+  match change {
+    :insert(at, pictures, exposures, cut) => {
+      if at != frames.size + 1 { check_frame(at, frames.size) }
+      if pictures.size > max_frames / exposures { fail Misfit.too_long }
+      added = List.filled_by(pictures.size * exposures, n => pictures[n / exposures])
+      splice(slots, at - 1, added, cut)
+    }
+    :hold(frame, extra, cut) => {
+      check_frame(frame, frames.size)
+      splice(slots, frame, List.filled(extra, frames[frame - 1]), cut)
+    }
+    :reshoot(span, picture) => {
+      check_frame(span.last, frames.size)
+      slots.map(slot => if slot.was_in(span) { Slot { ..slot, picture } } else { slot })
+    }
+    :cut(span) => splice(slots, 0, [], span)
+    :move(span, to) => {
+      check_frame(span.last, frames.size)
+      check_frame(to + span.length() - 1, frames.size)
+      others = slots[..span.first - 1] + slots[span.last..]
+      others[..to - 1] + slots[span.first - 1..span.last] + others[to - 1..]
+    }
+  }
+}
+
+pub fn check_frame(frame: Int, length: Int) {
+  if not (1 <= frame <= length) { fail Misfit.no_such_frame(frame, length) }
+}
+
+// Puts new frames behind the first `after` slots, and takes out the old frames in `cut`.
+fn splice(slots: [Slot], after: Int, added: [PictureId], cut: Span?) -> List<Slot> {
+  require 0 <= after <= slots.size
+
+  var spliced = slots[..after] + added.map(picture => Slot { picture }) + slots[after..]
+  if cut is some(span) {
+    check_frame(span.last, slots.size)
+    spliced.retain(slot => not slot.was_in(span))
+  }
+
+  if spliced.size > max_frames { fail Misfit.too_long }
+  spliced
+}
+
+fn Slot.was_in(self, span: Span) -> Bool { @was is some(frame) and span.has(frame) }
