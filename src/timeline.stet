@@ -1,0 +1,57 @@
+// The current edit: which picture fills each frame, and which frames are pinned to dialogue.
+import ./edits { Edit, PictureId }
+import ./spans { FrameNumber }
+
+pub data Pin { frame: FrameNumber, dialogue: Text }
+
+pub type Timeline { pub readonly pins: List<Pin> = [], pub readonly frames: List<PictureId> = [] }
+  // A pin is always on a frame that exists.
+  claim every pin in @pins { pin.frame <= @frames.size }
+
+pub type Refusal =
+  | moves_pin(pin: Pin, to: Int)
+  | cuts_pin(pin: Pin)
+  | already_pinned(pin: Pin)
+  | not_pinned(frame: FrameNumber)
+
+pub Refusal is Shown {
+  fn text(self) -> Text {
+    match self {
+      :moves_pin(pin, to) => "{pin.describe()}, and this would move it to {to}"
+      :cuts_pin(pin) => "{pin.describe()}, and this would cut it"
+      :already_pinned(pin) => "{pin.describe()} already"
+      :not_pinned(frame) => "frame {frame} isn't pinned"
+    }
+  }
+}
+
+pub fn Pin.describe(self) -> Text { "frame {@frame} is pinned to \"{@dialogue}\"" }
+
+pub fn Timeline.new() -> Timeline { Timeline {} }
+
+pub fn Timeline.apply(edit self, change: Edit) {
+  slots = edits.rearrange(@frames, change)
+
+  // This follows the frame and not its picture, which a hold may repeat on both sides of a pin.
+  for pin in @pins {
+    if pin.frame <= slots.size and slots[pin.frame - 1].was == pin.frame { continue }
+    at = slots.find_where(slot => slot.was == pin.frame) else fail Refusal.cuts_pin(pin)
+    fail Refusal.moves_pin(pin, at + 1)
+  }
+
+  @frames = slots.map(slot => slot.picture)
+}
+
+pub fn Timeline.pin(edit self, frame: FrameNumber, dialogue: Str) {
+  edits.check_frame(frame, @frames.size)
+  if @pins.first_where(pin => pin.frame == frame) is some(taken) {
+    fail Refusal.already_pinned(taken)
+  }
+
+  @pins.insert(@pins.count(pin => pin.frame < frame), Pin { frame, dialogue })
+}
+
+pub fn Timeline.unpin(edit self, frame: FrameNumber) {
+  if not @pins.any(pin => pin.frame == frame) { fail Refusal.not_pinned(frame) }
+  @pins.retain(pin => pin.frame != frame)
+}
