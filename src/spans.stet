@@ -1,4 +1,5 @@
 // Frame numbers, which count from 1, and unbroken runs of them.
+import json { Json }
 
 // Playback files have six digits, so that they sort by name.
 pub const digits = 6
@@ -9,6 +10,8 @@ pub type FrameCount = Int where 1 <= it <= max_frames
 
 // Both ends are included.
 pub data Span { first: FrameNumber, last: FrameNumber } where first <= last
+
+pub Span is Json
 
 pub Span is Shown {
   fn text(self) -> Text {

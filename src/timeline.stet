@@ -1,4 +1,5 @@
 // The current edit: which picture fills each frame, and which frames are pinned to dialogue.
+import json { Json }
 import ./edits { Edit, PictureId }
 import ./spans { FrameNumber }
 
@@ -7,6 +8,8 @@ pub data Pin { frame: FrameNumber, dialogue: Text }
 pub type Timeline { pub readonly pins: List<Pin> = [], pub readonly frames: List<PictureId> = [] }
   // A pin is always on a frame that exists.
   claim every pin in @pins { pin.frame <= @frames.size }
+
+pub Timeline is Json
 
 pub type Refusal =
   | moves_pin(pin: Pin, to: Int)

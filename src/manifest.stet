@@ -1,0 +1,38 @@
+// shot.json holds the edit and its ready ranges together. One rename replaces both, so no reader
+// and no crash can pair an edit with another edit's ranges.
+import io
+import json { Json }
+import ./plan { Links }
+import ./shots { Shot }
+import ./spans { Span, max_frames }
+
+pub const file_name = "shot.json"
+
+pub data Manifest { finished: Bool, ready: List<Span>, shot: Shot }
+
+pub Manifest is Json { is_saved = true }
+
+pub data Damaged { path: Text, reason: Text }
+
+pub Damaged is Shown {
+  fn text(self) -> Text { "{@path} is damaged: {@reason}" }
+}
+
+pub fn load(folder: io.Folder) -> Manifest {
+  path = folder.name_of(file_name)
+  contents = folder.read(file_name)
+  saved = json.decode_saved<Manifest>(contents) catch e { fail Damaged { path, reason: "{e}" } }
+  frames = saved.shot.timeline.frames
+  if frames.size > max_frames { fail Damaged { path, reason: "it has too many frames" } }
+  saved
+}
+
+// The marks are worked out afresh at each save, and never carried over from an earlier one.
+pub fn describe(shot: Shot, links: Links) -> Manifest {
+  frames = shot.timeline.frames
+  Manifest { finished: plan.is_finished(frames, links), ready: plan.ready(frames, links), shot }
+}
+
+pub fn save(folder: io.Folder, manifest: Manifest) {
+  folder.save(file_name, json.encode(manifest) + "\n")
+}
