@@ -24,6 +24,10 @@ pub fn load(folder: io.Folder) -> Manifest {
   saved = json.decode_saved<Manifest>(contents) catch e { fail Damaged { path, reason: "{e}" } }
   frames = saved.shot.timeline.frames
   if frames.size > max_frames { fail Damaged { path, reason: "it has too many frames" } }
+  if not frames.all(id => 1 <= Int(id) <= saved.shot.pictures.size) {
+    fail Damaged { path, reason: "a frame's picture isn't listed" }
+  }
+
   saved
 }
 

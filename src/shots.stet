@@ -1,15 +1,37 @@
 // What the tool knows about one shot.
+import ./edits { PictureId }
 import ./timeline { Timeline }
 
 // The extension of every picture and playback file.
 pub type FileType = Text
   where is_extension(it), "has to be lower-case letters and digits, such as png"
 
+pub type Digest = Text where it.size == 64 and it.bytes.all(byte => byte is 'a'..='f' | '0'..='9')
+
+// `source` is the file that it was first captured from.
+pub data Picture { source: Text, sha256: Digest }
+
 pub data Shot {
   file_type: FileType,
   revision: Size = 0,  // counts the edits that have been saved
   last_edit: Text = "init",
   timeline: Timeline = Timeline.new(),
+  pictures: List<Picture> = [],
+}
+
+pub fn Shot.picture(self, id: PictureId) -> read Picture { @pictures[Int(id) - 1] }
+
+// Returns each picture's id. One with the same bytes as an earlier picture gets that one's id.
+pub fn Shot.register(edit self, captured: [Picture]) -> List<PictureId> {
+  var known = Map<Text, PictureId>(), ids = List<PictureId>()
+  for at, picture in @pictures { known[picture.sha256] = PictureId(at + 1) }
+  for picture in captured {
+    id = copy known.get_or_insert(picture.sha256, PictureId(@pictures.size + 1))
+    if Int(id) > @pictures.size { @pictures.push(picture) }
+    ids.push(id)
+  }
+
+  ids
 }
 
 fn is_extension(text: Str) -> Bool {

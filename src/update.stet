@@ -1,7 +1,12 @@
 // Every change to a shot's folder starts here.
+import cli
 import io
+import ./edits { PictureId }
 import ./manifest
+import ./pictures
+import ./report
 import ./shots { FileType, Shot }
+import ./timeline { Timeline }
 
 pub data Occupied { path: Text }
 
@@ -17,4 +22,26 @@ pub fn create(path: Path, file_type: FileType) {
   }
 
   manifest.save(folder, manifest.describe(Shot { file_type }, Map()))
+}
+
+// Makes an edit. `revise` is given the ids of the pictures in `sources`, and if it fails, nothing
+// has changed.
+pub fn change<E>(
+  path: Path,
+  description: Str,
+  sources: [cli.File],
+  revise: fn(edit Timeline, [PictureId]) fails E,
+) {
+  folder = io.Folder.open_to_edit(path)
+  _lock = folder.lock()
+  var shot = manifest.load(folder).shot
+  ids = shot.register(sources.map(source => pictures.identify(source, shot.file_type)))
+  revise(edit shot.timeline, ids)
+  shot.revision += 1
+  shot.last_edit = description
+
+  folder.make_folders(pictures.folder_name)
+  pictures.keep(folder, shot, sources, ids)
+  manifest.save(folder, manifest.describe(shot, Map()))
+  Console.print("saved {report.headline(shot)}")
 }
