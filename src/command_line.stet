@@ -1,16 +1,29 @@
 import cli
 import ./shots { FileType }
-import ./spans { FrameCount }
+import ./spans { FrameCount, FrameNumber, Span }
 
 // Keeps a stop-motion shot's numbered playback folder matching your edits.
-pub data Options { shot: cli.File, command: Command }
+// FRAMES is one frame or a range, such as 7 or 7-12.
+pub data Options {
+  shot: cli.File,  // the shot's folder
+  command: Command,
+  defer: Bool,  // save an edit, and leave the playback folder for a later command
+}
 
 pub Options is cli.Cli { shot as "SHOT", command as "COMMAND" }
 
 pub type Command =
-  | init(InitOptions)                      // start a shot in the folder SHOT
+  | init(InitOptions)  // start a shot
   | capture(files: Files, CaptureOptions)  // add pictures at the end
-  | status                                 // say which frames can be trusted
+  | insert(frame: FrameNumber, files: Files, InsertOptions)  // add pictures before a frame
+  | reshoot(frames: Frames, file: cli.File)  // show another picture in these frames
+  | hold(frame: FrameNumber, extra: FrameCount, HoldOptions)  // show a frame for EXTRA more
+  | cut(frames: Frames)  // take frames out, and close the gap
+  | move(frames: Frames, to: FrameNumber)  // move frames, so that they start at frame TO
+  | pin(frame: FrameNumber, dialogue: Text)  // refuse any edit that would move a frame
+  | unpin(frame: FrameNumber)  // let it move again
+  | sync  // bring the playback folder up to the current edit
+  | status  // say which frames can be trusted
 
 pub data InitOptions {
   file_type: FileType = "jpg",  // the extension of the shot's pictures
@@ -18,8 +31,30 @@ pub data InitOptions {
 
 pub InitOptions is cli.Cli { file_type as "--type EXTENSION" }
 
-pub type Files = List<cli.File> where it.size > 0
-
 pub data CaptureOptions {
   on: FrameCount = 1,  // show each picture for N frames
+}
+
+pub data InsertOptions {
+  on: FrameCount = 1,  // show each picture for N frames
+  cut: Frames?,        // make room by cutting these frames, as they're numbered now
+}
+
+pub InsertOptions is cli.Cli { cut as "--cut FRAMES" }
+
+pub data HoldOptions {
+  cut: Frames?,  // make room by cutting these frames, as they're numbered now
+}
+
+pub HoldOptions is cli.Cli { cut as "--cut FRAMES" }
+
+pub type Files = List<cli.File> where it.size > 0
+
+// A Span as it's typed. In shot.json, a Span is two numbers.
+pub data Frames { span: Span }
+
+pub Frames is Shown, FromText {
+  misfit = "must be a frame or a range, such as 7 or 7-12"
+  fn text(self) -> Text { "{@span}" }
+  fn read(text: Str) -> Frames? { Frames { span: try spans.parse(text) } }
 }

@@ -13,18 +13,23 @@ fn stopped(exit_code: Int, message: Str) -> CommandResult {
   CommandResult { exit_code, stderr: "conform: {message}\n" }
 }
 
-fn names_in(folder: Str) -> List<Text> {
+fn names_in(folder: Path) -> List<Text> {
   main_host().run_function(() => {
-    io.list_names("s/{folder}") catch e {
+    io.list_names("{folder}") catch e {
       if e.reason is :missing { [] } else { panic("can't list") }
     }
   })
 }
 
+// `read_file` finds a file under only one of its hard links.
+fn read_link(path: Path) -> Text {
+  main_host().run_function(() => io.read_text(path) catch e { "({e})" })
+}
+
 // What the visible files in one of the shot's folders hold, in order of name.
-fn contents_of(folder: Str) -> Text {
+fn contents_of(folder: Path) -> Text {
   visible = names_in(folder).filter(name => not name.starts_with("."))
-  visible.map(name => read_file("s/{folder}/{name}") else "?").join("")
+  visible.map(name => read_link("{folder}/{name}")).join("")
 }
 
 // The machine has an empty shot, and the pictures a.jpg to e.jpg, which each hold their letter.
@@ -47,12 +52,11 @@ test "a new shot is empty and finished, and can't be started twice" with scenari
 
 test "a capture keeps a copy of each different picture" with scenarios {
   with_shot(() => {
-    expect conform("capture a.jpg b.jpg a.jpg --on 2")
-      .starts_with("saved edit 1 (capture): 6 frames")
+    expect conform("capture a.jpg b.jpg a.jpg --on 2").starts_with("edit 1 (capture): 6 frames")
     write_file("a.jpg", "z")
     write_file("Y.JPEG", "y")
     _ = conform("capture a.jpg Y.JPEG")
-    expect contents_of("pictures") == "abzy"
+    expect contents_of("s/pictures") == "abzy"
   })
 }
 
@@ -65,7 +69,7 @@ test "one unusable file stops a whole capture" with scenarios {
     expect run_command("s capture a.jpg x.jpg") == stopped(1, "refused: x.jpg is empty")
     expect run_command("s capture a.jpg y.jpg")
       == stopped(3, "failed: ./y.jpg: no such file or folder")
-    expect contents_of("pictures") == ""
+    expect contents_of("s/pictures") == ""
   })
 }
 
@@ -83,5 +87,81 @@ test "a damaged shot.json is reported and left as it is" with scenarios {
     outcome = run_command("s capture b.jpg")
     expect outcome.exit_code == 3 and outcome.stderr.contains("s/shot.json is damaged")
     expect read_file("s/shot.json") == damaged
+  })
+}
+
+test "the playback folder follows a capture, at once or when it's asked to" with scenarios {
+  with_shot(() => {
+    expect conform("capture a.jpg b.jpg --on 2")
+      == "edit 1 (capture): 4 frames\nlinked 4, removed 0\n"
+    _ = conform("capture c.jpg --defer")
+    expect contents_of("s/playback") == "aabb"
+    expect conform("status").ends_with("ready: 1-4\nnot ready: 5\nunfinished: run sync\n")
+    expect conform("sync").ends_with("linked 1, removed 0\n")
+    expect contents_of("s/playback") == "aabbc"
+    expect conform("status").ends_with("ready: 1-5\nfinished\n")
+  })
+}
+
+test "other files in the playback folder are set aside, and never replaced" with scenarios {
+  with_shot(() => {
+    _ = conform("capture a.jpg")
+    write_file("s/playback/000002.jpg", "x")
+    write_file("s/playback/notes.txt", "y")
+    expect conform("capture b.jpg").contains("moved 2 stray files to strays/1\n")
+    write_file("s/playback/notes.txt", "z")
+    _ = conform("sync")
+    expect names_in("s/playback") == ["000001.jpg", "000002.jpg"]
+    expect contents_of("s/playback") == "ab"
+    expect contents_of("s/strays/1") == "xy" and contents_of("s/strays/2") == "z"
+  })
+}
+
+test "an update that can't make links says that the edit is saved" with scenarios {
+  with_shot(() => {
+    main_host().edit_disk(disk => { disk.supports_links = false })
+    outcome = run_command("s capture a.jpg")
+    expect outcome.exit_code == 4 and outcome.stderr.contains("The edit is saved")
+    expect conform("status").contains("ready: none\nnot ready: 1\n")
+  })
+}
+
+test "each edit touches only the frames that it changes" with scenarios {
+  (command, shown, work) = each(
+    ("reshoot 3-4 d.jpg", "aaddcc", "linked 2, removed 0"),
+    ("insert 3 d.jpg", "aadbbcc", "linked 3, removed 0"),
+    ("insert 1 d.jpg e.jpg --on 2 --cut 1-4", "ddeecc", "linked 4, removed 0"),
+    ("hold 6 1", "aabbccc", "linked 1, removed 0"),
+    ("cut 2-3", "abcc", "linked 3, removed 2"),
+    ("cut 1-6", "", "linked 0, removed 6"),
+    ("move 5-6 3", "aaccbb", "linked 4, removed 0"),
+  )
+  with_shot(() => {
+    _ = conform("capture a.jpg b.jpg c.jpg --on 2")
+    expect conform(command).ends_with("{work}\n")
+    expect contents_of("s/playback") == shown
+    expect contents_of("s/pictures").starts_with("abc")
+  })
+}
+
+test "an edit that would move a pinned frame changes nothing" with scenarios {
+  with_shot(() => {
+    _ = conform("capture a.jpg b.jpg c.jpg --on 2")
+    _ = conform("pin 5 'Oh!'")
+    before = read_file("s/shot.json")
+    expect run_command("s insert 1 d.jpg")
+      == stopped(1, `refused: frame 5 is pinned to "Oh!", and this would move it to 6`)
+    expect run_command("s cut 5-6")
+      == stopped(1, `refused: frame 5 is pinned to "Oh!", and this would cut it`)
+    expect run_command("s cut 7")
+      == stopped(1, "refused: there's no frame 7: the shot has 6 frames")
+    expect read_file("s/shot.json") == before
+    expect contents_of("s/pictures") == "abc" and contents_of("s/playback") == "aabbcc"
+
+    _ = conform("hold 1 1 --cut 4")
+    expect contents_of("s/playback") == "aaabcc"
+    _ = conform("unpin 5")
+    _ = conform("cut 1-2")
+    expect contents_of("s/playback") == "abcc"
   })
 }

@@ -2,7 +2,8 @@
 // and no crash can pair an edit with another edit's ranges.
 import io
 import json { Json }
-import ./plan { Links }
+import ./plan
+import ./playback { Playback }
 import ./shots { Shot }
 import ./spans { Span, max_frames }
 
@@ -32,9 +33,10 @@ pub fn load(folder: io.Folder) -> Manifest {
 }
 
 // The marks are worked out afresh at each save, and never carried over from an earlier one.
-pub fn describe(shot: Shot, links: Links) -> Manifest {
+pub fn describe(shot: Shot, shown: Playback) -> Manifest {
   frames = shot.timeline.frames
-  Manifest { finished: plan.is_finished(frames, links), ready: plan.ready(frames, links), shot }
+  finished = shown.foreign.is_empty() and plan.is_finished(frames, shown.links)
+  Manifest { finished, ready: plan.ready(frames, shown.links), shot }
 }
 
 pub fn save(folder: io.Folder, manifest: Manifest) {

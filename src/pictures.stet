@@ -22,6 +22,27 @@ pub Unusable is Shown {
   }
 }
 
+// The pictures that are on the disk, by device and inode.
+pub type Stock { by_inode: Map<(Int, Int), PictureId> = Map(), ids: Set<PictureId> = Set() }
+
+pub fn Stock.has(self, id: PictureId) -> Bool { @ids.has(id) }
+
+// The picture that a file is a hard link to.
+pub fn Stock.picture_at(self, file: io.Stat) -> PictureId? {
+  @by_inode.get((file.device, file.inode))
+}
+
+pub fn take_stock(folder: io.Folder, shot: Shot) -> Stock {
+  var stock = Stock {}
+  for id in shot.picture_ids() {
+    file = folder.stat(path_of(shot, id)) else continue
+    stock.by_inode[(file.device, file.inode)] = id
+    stock.ids.add(id)
+  }
+
+  stock
+}
+
 // The digest is in the name so that a picture left by a killed capture, whose number was never
 // saved, isn't in the way of the next one.
 pub fn path_of(shot: Shot, id: PictureId) -> Text {

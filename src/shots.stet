@@ -21,6 +21,10 @@ pub data Shot {
 
 pub fn Shot.picture(self, id: PictureId) -> read Picture { @pictures[Int(id) - 1] }
 
+pub fn Shot.picture_ids(self) -> List<PictureId> {
+  List.filled_by(@pictures.size, at => PictureId(at + 1))
+}
+
 // Returns each picture's id. One with the same bytes as an earlier picture gets that one's id.
 pub fn Shot.register(edit self, captured: [Picture]) -> List<PictureId> {
   var known = Map<Text, PictureId>(), ids = List<PictureId>()

@@ -4,9 +4,15 @@ import io
 import ./edits { PictureId }
 import ./manifest
 import ./pictures
+import ./plan
+import ./playback { Playback }
 import ./report
 import ./shots { FileType, Shot }
 import ./timeline { Timeline }
+
+// Each publication syncs the disk and rewrites shot.json, so a long shot gets larger batches.
+const min_batch_size = 48
+const max_batches = 32
 
 pub data Occupied { path: Text }
 
@@ -14,25 +20,31 @@ pub Occupied is Shown {
   fn text(self) -> Text { "{@path} exists already" }
 }
 
+// The edit is saved, so it mustn't be made again, but the playback folder doesn't match it yet.
+pub data Unfinished { reason: Text }
+
+// An update of the shot at `path`. One that's deferred leaves the playback folder for a later one.
+pub data Job { path: Path, is_deferred: Bool }
+
 pub fn create(path: Path, file_type: FileType) {
   folder = io.Folder.open_or_create(path)
   _lock = folder.lock()
-  for name in [manifest.file_name] {
+  for name in [manifest.file_name, pictures.folder_name, playback.folder_name] {
     if folder.exists(name) { fail Occupied { path: folder.name_of(name) } }
   }
 
-  manifest.save(folder, manifest.describe(Shot { file_type }, Map()))
+  publish(folder, Shot { file_type }, Playback.new())
 }
 
 // Makes an edit. `revise` is given the ids of the pictures in `sources`, and if it fails, nothing
 // has changed.
-pub fn change<E>(
-  path: Path,
+pub fn Job.change<E>(
+  self,
   description: Str,
   sources: [cli.File],
   revise: fn(edit Timeline, [PictureId]) fails E,
 ) {
-  folder = io.Folder.open_to_edit(path)
+  folder = io.Folder.open_to_edit(@path)
   _lock = folder.lock()
   var shot = manifest.load(folder).shot
   ids = shot.register(sources.map(source => pictures.identify(source, shot.file_type)))
@@ -42,6 +54,51 @@ pub fn change<E>(
 
   folder.make_folders(pictures.folder_name)
   pictures.keep(folder, shot, sources, ids)
-  manifest.save(folder, manifest.describe(shot, Map()))
-  Console.print("saved {report.headline(shot)}")
+  conform(folder, shot, @is_deferred)
+}
+
+pub fn Job.sync(self) {
+  folder = io.Folder.open_to_edit(@path)
+  _lock = folder.lock()
+  conform(folder, manifest.load(folder).shot, @is_deferred)
+}
+
+fn conform(folder: io.Folder, shot: Shot, is_deferred: Bool) {
+  stock = pictures.take_stock(folder, shot)
+  var shown = playback.survey(folder, shot, stock)
+
+  // This saves the edit, and takes the mark off each frame that's about to be touched.
+  publish(folder, shot, shown)
+  Console.print(report.headline(shot))
+  if is_deferred { return }
+
+  relink(folder, shot, stock, edit shown) catch e { fail Unfinished { reason: e.unquoted() } }
+}
+
+fn relink(folder: io.Folder, shot: Shot, stock: pictures.Stock, edit shown: Playback) {
+  frames = shot.timeline.frames
+  shown.prepare(folder)
+  leftovers = plan.leftovers(frames, shown.links)
+  for frame in leftovers { shown.unlink(folder, shot, frame) }
+
+  stale = plan.stale(frames, shown.links).filter(frame => stock.has(frames[frame - 1]))
+  batch_size = max(min_batch_size, frames.size.ceil_div(max_batches))
+  for done, frame in stale {
+    if done > 0 and done % batch_size == 0 {
+      publish(folder, shot, shown)
+      Console.print("linked {done} of {stale.size}")
+    }
+
+    shown.link(folder, shot, frame)
+  }
+
+  publish(folder, shot, shown)
+  Console.print("linked {stale.size}, removed {leftovers.size}")
+}
+
+// The links are synced first, even those that were found right, since a killed run may have made
+// them. Otherwise a power cut could keep a frame's mark and lose its link.
+fn publish(folder: io.Folder, shot: Shot, shown: Playback) {
+  playback.sync(folder)
+  manifest.save(folder, manifest.describe(shot, shown))
 }

@@ -1,0 +1,65 @@
+// The playback folder, whose numbered files are hard links to the captured pictures.
+import file_details
+import io
+import ./pictures { Stock }
+import ./plan { Links }
+import ./shots { Shot }
+import ./spans
+import ./strays
+
+pub const folder_name = "playback"
+
+// A link is made under this name and renamed into place, so a player never finds a frame missing
+// while it's replaced. It's outside the playback folder, where a kill would leave it as an extra.
+const staged_link = ".next-frame"
+
+// `foreign` has the path of everything that isn't a numbered link to a picture in stock.
+pub type Playback { pub readonly links: Links, pub readonly foreign: List<Text> }
+
+pub fn Playback.new() -> Playback { Playback { links: Map(), foreign: [] } }
+
+// Goes by inodes and not by a record of past work, so it's right wherever an update was cut off.
+pub fn survey(folder: io.Folder, shot: Shot, stock: Stock) -> Playback {
+  var found = Playback.new()
+  entries = folder.list(folder_name) catch io.Error { reason: :missing, .. } { [] }
+  for entry in entries {
+    path = "{folder_name}/{entry.name}"
+    number = spans.parse_frame(entry.name.cut('.').0)
+    picture = stock.picture_at(entry.stat)
+    if number is some(frame) and path == path_of(shot, frame) and picture is some(id) {
+      found.links[frame] = id
+    } else {
+      found.foreign.push(path)
+    }
+  }
+
+  found
+}
+
+// Clears the way for new links.
+pub fn Playback.prepare(edit self, folder: io.Folder) {
+  folder.make_folders(folder_name)
+  folder.remove(staged_link, durable: false)
+  strays.set_aside(folder, @foreign)
+  @foreign.clear()
+}
+
+// Has a frame's file show the picture that the edit puts there. It's durable after `sync`.
+pub fn Playback.link(edit self, folder: io.Folder, shot: Shot, frame: Int) {
+  id = shot.timeline.frames[frame - 1]
+  file_details.make_hard_link_in(folder, pictures.path_of(shot, id), staged_link)
+  folder.rename(staged_link, path_of(shot, frame), durable: false)
+  @links[frame] = id
+}
+
+// It's durable after `sync`.
+pub fn Playback.unlink(edit self, folder: io.Folder, shot: Shot, frame: Int) {
+  folder.remove(path_of(shot, frame), durable: false)
+  _ = @links.swap_remove(frame)
+}
+
+pub fn sync(folder: io.Folder) { folder.sync(folder_name) }
+
+fn path_of(shot: Shot, frame: Int) -> Text {
+  "{folder_name}/{frame.zero_pad(spans.digits)}.{shot.file_type}"
+}
