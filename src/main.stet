@@ -21,7 +21,7 @@ fn stop(exit: Exit, message: Str) -> u8 {
   exit.code
 }
 
-fn main() -> u8 {
+pub fn main() -> u8 {
   options = cli.read<Options>("conform") catch e { return cli.report(e) }
   commands.run(options.shot.path(), options.command, options.defer) catch e {
     return match e {

@@ -1,45 +1,6 @@
-// These tests run the real main on a simulated machine.
-import io
-import server/scenarios { CommandResult, main_host, read_file, run_command, write_file }
-
-// Runs a command on the shot in the folder s, and returns what it prints. It has to succeed.
-fn conform(arguments: Str) -> Text {
-  outcome = run_command("s {arguments}")
-  expect (outcome.exit_code, outcome.stderr) == (0, "")
-  outcome.stdout
-}
-
-fn stopped(exit_code: Int, message: Str) -> CommandResult {
-  CommandResult { exit_code, stderr: "conform: {message}\n" }
-}
-
-fn names_in(folder: Path) -> List<Text> {
-  main_host().run_function(() => {
-    io.list_names("{folder}") catch e {
-      if e.reason is :missing { [] } else { panic("can't list") }
-    }
-  })
-}
-
-// `read_file` finds a file under only one of its hard links.
-fn read_link(path: Path) -> Text {
-  main_host().run_function(() => io.read_text(path) catch e { "({e})" })
-}
-
-// What the visible files in one of the shot's folders hold, in order of name.
-fn contents_of(folder: Path) -> Text {
-  visible = names_in(folder).filter(name => not name.starts_with("."))
-  visible.map(name => read_link("{folder}/{name}")).join("")
-}
-
-// The machine has an empty shot, and the pictures a.jpg to e.jpg, which each hold their letter.
-fn with_shot(scene: fn()) {
-  scenarios.run(main, autostart: false, () => {
-    for letter in ["a", "b", "c", "d", "e"] { write_file("{letter}.jpg", letter) }
-    _ = conform("init")
-    scene()
-  })
-}
+// Each command, through the real main.
+import server/scenarios { main_host, read_file, run_command, write_file }
+import ./studio { conform, contents_of, names_in, stopped, with_shot }
 
 test "a new shot is empty and finished, and can't be started twice" with scenarios {
   with_shot(() => {
