@@ -24,6 +24,7 @@ pub type Command =
   | unpin(frame: FrameNumber)  // let it move again
   | sync  // bring the playback folder up to the current edit
   | status  // say which frames can be trusted
+  | verify  // read every picture, and check that it is as it was captured
 
 pub data InitOptions {
   file_type: FileType = "jpg",  // the extension of the shot's pictures

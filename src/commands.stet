@@ -30,7 +30,8 @@ pub fn run(path: Path, command: Command, is_deferred: Bool) {
       job.change("pin {frame}", [], (edit timeline, _) => timeline.pin(frame, dialogue))
     :unpin(frame) => job.change("unpin {frame}", [], (edit timeline, _) => timeline.unpin(frame))
     :sync => job.sync()
-    :status => print(report.status(manifest.load(io.Folder.open_to_read(path))))
+    :status => print(report.status(manifest.load_confirmed(io.Folder.open_to_read(path))))
+    :verify => Console.print("{update.verify(path).with_noun("picture", "pictures")} intact")
   }
 }
 

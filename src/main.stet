@@ -30,6 +30,7 @@ pub fn main() -> u8 {
       edits.Misfit(reason) => stop(:refused, "{reason}")
       pictures.Unusable(reason) => stop(:refused, "{reason}")
       manifest.Damaged(reason) => stop(:failed, "{reason}")
+      pictures.Lost(reason) => stop(:failed, "{reason}")
       io.Error(reason) => stop(:failed, reason.unquoted())
       update.Unfinished(problem) =>
         stop(:unfinished, "{problem.reason}. The edit is saved: mend that, and run sync")

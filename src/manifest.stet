@@ -2,7 +2,8 @@
 // and no crash can pair an edit with another edit's ranges.
 import io
 import json { Json }
-import ./plan
+import ./pictures
+import ./plan { Links }
 import ./playback { Playback }
 import ./shots { Shot }
 import ./spans { Span, max_frames }
@@ -30,6 +31,24 @@ pub fn load(folder: io.Folder) -> Manifest {
   }
 
   saved
+}
+
+// Like `load`, without the marks that the disk no longer bears out, as after a frame is deleted by
+// hand. It needs no lock, since an update that's under way can only make it report less.
+pub fn load_confirmed(folder: io.Folder) -> Manifest {
+  saved = load(folder)
+  var shot = saved.shot
+  stock = pictures.take_stock(folder, edit shot)
+  shown = playback.survey(folder, shot, stock)
+  var marked: Links = Map()
+  for span in saved.ready {
+    for frame in span.first..=span.last {
+      if shown.links.get(frame) is some(id) { marked[frame] = id }
+    }
+  }
+
+  finished = saved.finished and describe(shot, shown).finished
+  Manifest { finished, ready: plan.ready(shot.timeline.frames, marked), shot }
 }
 
 // The marks are worked out afresh at each save, and never carried over from an earlier one.

@@ -6,7 +6,8 @@ import file_details
 import io
 import sha256
 import ./edits { PictureId }
-import ./shots { Digest, FileType, Picture, Shot }
+import ./shots { Digest, FileType, Picture, Shot, Stamp }
+import ./strays
 
 pub const folder_name = "pictures"
 const read_only = 0o444
@@ -22,25 +23,49 @@ pub Unusable is Shown {
   }
 }
 
-// The pictures that are on the disk, by device and inode.
+pub data Lost { paths: List<Text> }
+
+pub Lost is Shown {
+  fn text(self) -> Text { "missing or altered: {@paths.join(", ")}" }
+}
+
+// The pictures that are on the disk unaltered, by device and inode.
 pub type Stock { by_inode: Map<(Int, Int), PictureId> = Map(), ids: Set<PictureId> = Set() }
 
 pub fn Stock.has(self, id: PictureId) -> Bool { @ids.has(id) }
+
+// Fails unless it has all of these pictures.
+pub fn Stock.check_has(self, shot: Shot, wanted: [PictureId]) {
+  absent = Set.of(wanted).difference(@ids).keys()
+  if not absent.is_empty() { fail Lost { paths: absent.map(id => path_of(shot, id)) } }
+}
 
 // The picture that a file is a hard link to.
 pub fn Stock.picture_at(self, file: io.Stat) -> PictureId? {
   @by_inode.get((file.device, file.inode))
 }
 
-pub fn take_stock(folder: io.Folder, shot: Shot) -> Stock {
+// Writing to a playback frame writes to its picture, so a picture that looks different from when it
+// was last checked is read again.
+pub fn take_stock(folder: io.Folder, edit shot: Shot) -> Stock {
   var stock = Stock {}
-  for id in shot.picture_ids() {
-    file = folder.stat(path_of(shot, id)) else continue
+  for at, id in shot.picture_ids() {
+    path = path_of(shot, id)
+    edit picture = shot.pictures[at]
+    checked = picture.checked.take()
+    file = folder.stat(path) else continue
+    stamp = Stamp { size: file.size, modified: file.modified }
+    if checked != stamp and not is_intact(folder, path, picture.sha256) { continue }
+    picture.checked = stamp
     stock.by_inode[(file.device, file.inode)] = id
     stock.ids.add(id)
   }
 
   stock
+}
+
+fn is_intact(folder: io.Folder, path: Str, digest: Str) -> Bool {
+  folder.stat(path)?.kind == :file and digest_of(folder.read(path)) == digest
 }
 
 // The digest is in the name so that a picture left by a killed capture, whose number was never
@@ -62,18 +87,18 @@ pub fn identify(source: cli.File, file_type: FileType) -> Picture {
   Picture { source: name, sha256: digest_of(contents) }
 }
 
-// Copies in each source as the picture at the same place in `ids`, durably.
+// Copies in each source as the picture at the same place in `ids`, durably. That also restores a
+// picture that's missing or was altered.
 pub fn keep(folder: io.Folder, shot: Shot, sources: [cli.File], ids: [PictureId]) {
   require sources.size == ids.size
 
   for at, id in ids {
     path = path_of(shot, id)
-    if folder.exists(path) { continue }
+    digest = shot.picture(id).sha256
+    if is_intact(folder, path, digest) { continue }
     contents = read_source(sources[at])
-    if digest_of(contents) != shot.picture(id).sha256 {
-      fail io.error(sources[at].path(), :changed)
-    }
-
+    if digest_of(contents) != digest { fail io.error(sources[at].path(), :changed) }
+    if folder.exists(path) { strays.set_aside(folder, [path]) }
     folder.save_new(path, contents, mode: read_only)
   }
 

@@ -1,4 +1,5 @@
 // What the tool knows about one shot.
+import system { FileTime }
 import ./edits { PictureId }
 import ./timeline { Timeline }
 
@@ -8,8 +9,13 @@ pub type FileType = Text
 
 pub type Digest = Text where it.size == 64 and it.bytes.all(byte => byte is 'a'..='f' | '0'..='9')
 
-// `source` is the file that it was first captured from.
-pub data Picture { source: Text, sha256: Digest }
+pub data Stamp { size: Int, modified: FileTime }
+
+pub data Picture {
+  source: Text,  // the file that it was first captured from
+  sha256: Digest,
+  checked: Stamp? = none,  // how its file looked when its bytes were last found right
+}
 
 pub data Shot {
   file_type: FileType,

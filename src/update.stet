@@ -1,5 +1,6 @@
 // Every change to a shot's folder starts here.
 import cli
+import file_changes
 import io
 import ./edits { PictureId }
 import ./manifest
@@ -53,6 +54,7 @@ pub fn Job.change<E>(
   shot.last_edit = description
 
   folder.make_folders(pictures.folder_name)
+  _ = file_changes.remove_temps("{@path}/{pictures.folder_name}")
   pictures.keep(folder, shot, sources, ids)
   conform(folder, shot, @is_deferred)
 }
@@ -63,8 +65,20 @@ pub fn Job.sync(self) {
   conform(folder, manifest.load(folder).shot, @is_deferred)
 }
 
-fn conform(folder: io.Folder, shot: Shot, is_deferred: Bool) {
-  stock = pictures.take_stock(folder, shot)
+// Reads every picture again, and publishes what can still be trusted. Returns how many there are.
+pub fn verify(path: Path) -> Int {
+  folder = io.Folder.open_to_edit(path)
+  _lock = folder.lock()
+  var shot = manifest.load(folder).shot
+  for edit picture in shot.pictures { picture.checked = none }
+  stock = pictures.take_stock(folder, edit shot)
+  publish(folder, shot, playback.survey(folder, shot, stock))
+  stock.check_has(shot, shot.picture_ids())
+  shot.pictures.size
+}
+
+fn conform(folder: io.Folder, take shot: Shot, is_deferred: Bool) {
+  stock = pictures.take_stock(folder, edit shot)
   var shown = playback.survey(folder, shot, stock)
 
   // This saves the edit, and takes the mark off each frame that's about to be touched.
@@ -73,6 +87,7 @@ fn conform(folder: io.Folder, shot: Shot, is_deferred: Bool) {
   if is_deferred { return }
 
   relink(folder, shot, stock, edit shown) catch e { fail Unfinished { reason: e.unquoted() } }
+  stock.check_has(shot, shot.timeline.frames) catch e { fail Unfinished { reason: "{e}" } }
 }
 
 fn relink(folder: io.Folder, shot: Shot, stock: pictures.Stock, edit shown: Playback) {
