@@ -24,6 +24,8 @@ pub type Command =
   | unpin(frame: FrameNumber)  // let it move again
   | sync  // bring the playback folder up to the current edit
   | status  // say which frames can be trusted
+  | sheet  // list which picture fills each frame, and the pins
+  | pictures  // list every picture that has been captured
   | verify  // read every picture, and check that it is as it was captured
 
 pub data InitOptions {

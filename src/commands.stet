@@ -31,6 +31,8 @@ pub fn run(path: Path, command: Command, is_deferred: Bool) {
     :unpin(frame) => job.change("unpin {frame}", [], (edit timeline, _) => timeline.unpin(frame))
     :sync => job.sync()
     :status => print(report.status(manifest.load_confirmed(io.Folder.open_to_read(path))))
+    :sheet => print(report.sheet(manifest.load(io.Folder.open_to_read(path)).shot))
+    :pictures => print(report.catalog(manifest.load(io.Folder.open_to_read(path)).shot))
     :verify => Console.print("{update.verify(path).with_noun("picture", "pictures")} intact")
   }
 }

@@ -126,3 +126,110 @@ test "an edit that would move a pinned frame changes nothing" with scenarios {
     expect contents_of("s/playback") == "abcc"
   })
 }
+
+test "the sheet shows holds and pins, and a picture that was cut can come back" with scenarios {
+  with_shot(() => {
+    _ = conform("capture a.jpg b.jpg --on 3")
+    _ = conform("pin 2 'Oh!'")
+    _ = conform("cut 4-6")
+    expect conform("pictures").lines() == [
+      "pictures/000001-ca978112ca1bbdca.jpg  3 frames   from a.jpg",
+      "pictures/000002-3e23e8160039594a.jpg  unused     from b.jpg",
+    ]
+
+    _ = conform("capture s/pictures/000002-3e23e8160039594a.jpg")
+    expect conform("sheet").lines() == [
+      "frames         picture    dialogue",
+      "1              1",
+      "2-3            1          2: Oh!",
+      "4              2",
+    ]
+  })
+}
+
+type Position = Int where 1 <= it <= 7
+type Amount = Int where 1 <= it <= 3
+type Letter = a | b | c | d | e
+type Verb = capture | insert | reshoot | hold | cut | move | pin | unpin
+data Step { verb: Verb, frame: Position, amount: Amount, to: Position, letter: Letter, defer: Bool }
+type Steps = List<Step> where it.size <= 14
+
+// The model is a row of cards. A pinned card remembers where it was pinned.
+data Card { letter: Letter, pinned_at: Int? = none }
+
+fn Step.command(self) -> Text {
+  range = "{@frame}-{@frame + @amount - 1}"
+  match @verb {
+    :capture => "capture {@letter}.jpg --on {@amount}"
+    :insert => "insert {@frame} {@letter}.jpg --on {@amount}"
+    :reshoot => "reshoot {range} {@letter}.jpg"
+    :hold => "hold {@frame} {@amount}"
+    :cut => "cut {range}"
+    :move => "move {range} {@to}"
+    :pin => "pin {@frame} oh"
+    :unpin => "unpin {@frame}"
+  }
+}
+
+// Returns none if the step has to be refused.
+fn Step.on_cards(self, before: [Card]) -> List<Card>? {
+  var cards = copy before
+  at = @frame - 1
+  match @verb {
+    :capture => cards.grow_by(@amount, Card { letter: @letter })
+    :insert => {
+      if at > cards.size { return none }
+      for _ in 0..@amount { cards.insert(at, Card { letter: @letter }) }
+    }
+    :reshoot => {
+      if at + @amount > cards.size { return none }
+      for index in at..at + @amount { cards[index].letter = @letter }
+    }
+    :hold => for _ in 0..@amount {
+      cards.insert(at + 1, Card { letter: (try before.get(at)).letter })
+    }
+    :cut => {
+      if at + @amount > cards.size { return none }
+      cards.remove_range(at, at + @amount)
+    }
+    :move => {
+      if max(at, @to - 1) + @amount > cards.size { return none }
+      cards.remove_range(at, at + @amount)
+      for offset in 0..@amount { cards.insert(@to - 1 + offset, before[at + offset]) }
+    }
+    :pin | :unpin => {
+      if ((try before.get(at)).pinned_at is none) != (@verb == :pin) { return none }
+      cards[at].pinned_at = if @verb == :pin { at } else { none }
+      return cards
+    }
+  }
+
+  for index, card in before {
+    if card.pinned_at is not none and (try cards.get(index)).pinned_at != index { return none }
+  }
+
+  cards
+}
+
+test "any run of edits agrees with a row of cards" (steps: Steps) with scenarios {
+  with_shot(() => {
+    _ = conform("capture a.jpg b.jpg c.jpg --on 2")
+    var cards = [Letter.a, :a, :b, :b, :c, :c].map(letter => Card { letter })
+    var kept = "abc", shown = "aabbcc"
+    for step in steps {
+      outcome = run_command("s {step.command()} {if step.defer { "--defer" } else { "" }}")
+      if step.on_cards(cards) is some(after) {
+        expect outcome.exit_code == 0
+        cards = after
+        if not step.defer { shown = cards.map(card => "{card.letter}").join("") }
+        if step.verb is :capture | :insert | :reshoot and not kept.contains(step.letter.name) {
+          kept.add(step.letter.name)
+        }
+      } else {
+        expect outcome.exit_code == 1
+      }
+
+      expect contents_of("s/playback") == shown and contents_of("s/pictures") == kept
+    }
+  })
+}

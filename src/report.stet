@@ -1,6 +1,8 @@
 // The text that the commands print.
 import printf
+import ./edits { PictureId }
 import ./manifest { Manifest }
+import ./pictures
 import ./shots { Shot }
 import ./spans { Span }
 
@@ -15,6 +17,41 @@ pub fn status(state: Manifest) -> List<Text> {
   if not waiting.is_empty() { lines.push("not ready: {span_list(waiting)}") }
   lines.push(if state.finished { "finished" } else { "unfinished: run sync" })
   lines
+}
+
+// An exposure sheet, with a row for each run of one picture. A pinned frame starts a new row.
+pub fn sheet(shot: Shot) -> List<Text> {
+  frames = shot.timeline.frames
+  dialogue = Map.of(shot.timeline.pins, pin => (Int(pin.frame), pin.dialogue))
+  var lines: List<Text> = [row("frames", "picture", "dialogue")], first = 1
+  for at, id in frames {
+    last = at + 1
+    if frames.get(at + 1) == id and not dialogue.has(last + 1) { continue }
+    cue = if dialogue.get(first) is some(words) { "{first}: {words}" } else { "" }
+    lines.push(row("{Span { first, last }}", "{Int(id)}", cue))
+    first = last + 1
+  }
+
+  lines
+}
+
+pub fn catalog(shot: Shot) -> List<Text> {
+  var exposures = Map<PictureId, Int>()
+  for id in shot.timeline.frames { exposures.increment(id) }
+  shot.picture_ids().map(id => {
+    usage = if exposures.get(id) is some(count) {
+      count.with_noun("frame", "frames")
+    } else {
+      "unused"
+    }
+
+    row(pictures.path_of(shot, id), usage, "from {shot.picture(id).source}")
+  })
+}
+
+fn row(left: Str, middle: Str, right: Str) -> Text {
+  line = "{left.pad_end(13)}  {middle.pad_end(9)}  {printf.replace_control_chars(right)}"
+  line.trim_end()
 }
 
 fn span_list(runs: [Span]) -> Text {
