@@ -28,7 +28,46 @@ pub Misfit is Shown {
   }
 }
 
+// Where an edit puts a frame, by counting what's added and cut in front of it. It's none if the
+// frame is cut.
+pub spec fn destination(change: Edit, frame: Int) -> Int? {
+  match change {
+    :insert(at, pictures, exposures, cut) =>
+      shifted(frame, if at <= frame { pictures.size * exposures } else { 0 }, cut)
+    :hold(held, extra, cut) => shifted(frame, if held < frame { extra } else { 0 }, cut)
+    :reshoot(_, _) => frame
+    :cut(span) => shifted(frame, 0, span)
+    :move(span, to) => {
+      if span.first <= frame <= span.last { return to + frame - span.first }
+      length = span.last - span.first + 1
+      closed_up = if frame > span.last { frame - length } else { frame }
+      if closed_up >= to { closed_up + length } else { closed_up }
+    }
+  }
+}
+
+spec fn shifted(frame: Int, added: Int, cut: Span?) -> Int? {
+  span = cut else return frame + added
+  if frame < span.first { return frame + added }
+  if frame > span.last { frame + added - (span.last - span.first + 1) } else { none }
+}
+
 pub fn rearrange(frames: [PictureId], change: Edit) -> List<Slot> {
+  // Each old frame that isn't cut is at its destination, and nowhere else.
+  claim if succeeds {
+    every frame in 1..frames.size + 1 {
+      if destination(change, frame) is some(to) {
+        1 <= to <= result.size and result[to - 1].was == frame
+      }
+    }
+  }
+
+  claim if succeeds {
+    every at, slot in result {
+      if slot.was is some(frame) { destination(change, frame) == at + 1 }
+    }
+  }
+
   slots = List.filled_by(frames.size, at => Slot { picture: frames[at], was: at + 1 })
   match change {
     :insert(at, pictures, exposures, cut) => {
@@ -63,14 +102,13 @@ pub fn check_frame(frame: Int, length: Int) {
 fn splice(slots: [Slot], after: Int, added: [PictureId], cut: Span?) -> List<Slot> {
   require 0 <= after <= slots.size
 
-  var spliced = slots[..after] + added.map(picture => Slot { picture }) + slots[after..]
-  if cut is some(span) {
-    check_frame(span.last, slots.size)
-    spliced.retain(slot => not slot.was_in(span))
-  }
+  if cut is some(span) { check_frame(span.last, slots.size) }
+  (start, end) = if cut is some(span) { (span.first - 1, Int(span.last)) } else { (0, 0) }
+  kept = slots[..start] + slots[end..]
+  if kept.size + added.size > max_frames { fail Misfit.too_long }
 
-  if spliced.size > max_frames { fail Misfit.too_long }
-  spliced
+  at = if after <= end { min(after, start) } else { after - (end - start) }
+  kept[..at] + added.map(picture => Slot { picture }) + kept[at..]
 }
 
 fn Slot.was_in(self, span: Span) -> Bool { @was is some(frame) and span.has(frame) }

@@ -1,6 +1,6 @@
 // The current edit: which picture fills each frame, and which frames are pinned to dialogue.
 import json { Json }
-import ./edits { Edit, PictureId }
+import ./edits { Edit, PictureId, destination }
 import ./spans { FrameNumber }
 
 pub data Pin { frame: FrameNumber, dialogue: Text }
@@ -33,6 +33,24 @@ pub fn Pin.describe(self) -> Text { "frame {@frame} is pinned to \"{@dialogue}\"
 pub fn Timeline.new() -> Timeline { Timeline {} }
 
 pub fn Timeline.apply(edit self, change: Edit) {
+  // An edit that would move or cut a pinned frame is refused, and a pin refuses no other.
+  claim if succeeds {
+    every pin in @pins { destination(change, pin.frame) == pin.frame }
+  }
+
+  claim if fails Refusal(_) {
+    any pin in @pins { destination(change, pin.frame) != pin.frame }
+  }
+
+  // The dialogue meets the picture that it met before, unless that very frame was reshot.
+  claim @pins == old @pins
+  claim every pin in @pins {
+    @frames[pin.frame - 1] == (old @frames)[pin.frame - 1]
+      or (change is :reshoot(span, _) and span.first <= pin.frame <= span.last)
+  }
+
+  claim if fails { @frames == old @frames }
+
   slots = edits.rearrange(@frames, change)
 
   // This follows the frame and not its picture, which a hold may repeat on both sides of a pin.
