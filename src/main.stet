@@ -10,6 +10,9 @@ import ./pictures
 import ./timeline { Refusal }
 import ./update
 
+// Nothing writes shot.json without syncing the links that it marks.
+claim never uses manifest.save except [update.publish]
+
 table Exit   | code: u8 {
   refused    | 1
   failed     | 3

@@ -53,6 +53,16 @@ pub fn load_confirmed(folder: io.Folder) -> Manifest {
 
 // The marks are worked out afresh at each save, and never carried over from an earlier one.
 pub fn describe(shot: Shot, shown: Playback) -> Manifest {
+  claim every span in result.ready {
+    every frame in span.first..span.last + 1 {
+      plan.matches(result.shot.timeline.frames, shown.links, frame)
+    }
+  }
+
+  claim if result.finished {
+    shown.foreign.is_empty() and plan.is_finished(result.shot.timeline.frames, shown.links)
+  }
+
   frames = shot.timeline.frames
   finished = shown.foreign.is_empty() and plan.is_finished(frames, shown.links)
   Manifest { finished, ready: plan.ready(frames, shown.links), shot }

@@ -78,6 +78,9 @@ pub fn verify(path: Path) -> Int {
 }
 
 fn conform(folder: io.Folder, take shot: Shot, is_deferred: Bool) {
+  // No link is touched until the new edit's marks have replaced the old ones.
+  claim before relink(_, _, _, _) { publish returned _ }
+
   stock = pictures.take_stock(folder, edit shot)
   var shown = playback.survey(folder, shot, stock)
 
@@ -91,12 +94,20 @@ fn conform(folder: io.Folder, take shot: Shot, is_deferred: Bool) {
 }
 
 fn relink(folder: io.Folder, shot: Shot, stock: pictures.Stock, edit shown: Playback) {
+  // A frame that was found right, and so is marked ready, is left alone.
+  claim before Playback.link(_, _, _, touched) {
+    not plan.matches(shot.timeline.frames, old shown.links, touched)
+  }
+
+  claim before Playback.unlink(_, _, _, touched) { touched > shot.timeline.frames.size }
+
   frames = shot.timeline.frames
-  shown.prepare(folder)
+  stale = plan.stale(frames, shown.links).filter(frame => stock.has(frames[frame - 1]))
   leftovers = plan.leftovers(frames, shown.links)
+
+  shown.prepare(folder)
   for frame in leftovers { shown.unlink(folder, shot, frame) }
 
-  stale = plan.stale(frames, shown.links).filter(frame => stock.has(frames[frame - 1]))
   batch_size = max(min_batch_size, frames.size.ceil_div(max_batches))
   for done, frame in stale {
     if done > 0 and done % batch_size == 0 {
@@ -114,6 +125,8 @@ fn relink(folder: io.Folder, shot: Shot, stock: pictures.Stock, edit shown: Play
 // The links are synced first, even those that were found right, since a killed run may have made
 // them. Otherwise a power cut could keep a frame's mark and lose its link.
 fn publish(folder: io.Folder, shot: Shot, shown: Playback) {
+  claim before manifest.save(_, _) { io.Folder.sync(_, playback.folder_name) returned _ }
+
   playback.sync(folder)
   manifest.save(folder, manifest.describe(shot, shown))
 }
