@@ -1,0 +1,50 @@
+#!/usr/bin/env python3
+"""Kills real updates of a long shot, one after another, and checks shot.json against the disk."""
+import json
+import os
+import subprocess
+from pathlib import Path
+
+CONFORM = [os.environ["PROGRAM"], "shot"]
+PICTURES = 200
+EXPOSURES = 50
+
+
+def audit(wanted):
+    saved = json.loads(Path("shot/shot.json").read_text())
+    ready = [frame for span in saved["ready"] for frame in range(span["first"], span["last"] + 1)]
+    for frame in ready:
+        assert Path(f"shot/playback/{frame:06}.jpg").read_text() == wanted[frame - 1], frame
+    if saved["finished"]:
+        assert len(ready) == len(wanted)
+        assert sorted(os.listdir("shot/playback")) == [f"{frame:06}.jpg" for frame in ready]
+    return saved["finished"]
+
+
+# Each picture holds its own name.
+names = [f"{number}.jpg" for number in range(PICTURES)]
+for name in names:
+    Path(name).write_text(name)
+subprocess.run(CONFORM + ["init"], check=True)
+subprocess.run(CONFORM + ["capture", "--on", str(EXPOSURES)] + names, check=True)
+wanted = [name for name in names for _ in range(EXPOSURES)]
+assert audit(wanted)
+
+interrupted = 0
+for turn in range(10):
+    if turn % 2 == 0:
+        edit, wanted = ["hold", "1", "170"], wanted[:1] * 170 + wanted
+    else:
+        edit, wanted = ["cut", "1-230"], wanted[230:]
+    with subprocess.Popen(CONFORM + edit, stdout=subprocess.PIPE) as update:
+        # The first line says that the edit is saved, and each later one follows a batch.
+        for _ in range(1 + turn):
+            update.stdout.readline()
+        update.kill()
+    interrupted += not audit(wanted)
+
+assert interrupted > 0, "every update finished before its kill"
+subprocess.run(CONFORM + ["sync"], check=True)
+assert audit(wanted)
+assert [path.read_text() for path in sorted(Path("shot/pictures").iterdir())] == names
+assert sorted(os.listdir("shot")) == ["pictures", "playback", "shot.json"]
