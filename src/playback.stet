@@ -13,6 +13,14 @@ pub const folder_name = "playback"
 // while it's replaced. It's outside the playback folder, where a kill would leave it as an extra.
 const staged_link = ".next-frame"
 
+pub data TooManyLinks { picture: Text }
+
+pub TooManyLinks is Shown {
+  fn text(self) -> Text {
+    "{@picture} fills more frames than this disk allows links to one file"
+  }
+}
+
 // `foreign` has the path of everything that isn't a numbered link to a picture in stock.
 pub type Playback { pub readonly links: Links, pub readonly foreign: List<Text> }
 
@@ -47,7 +55,13 @@ pub fn Playback.prepare(edit self, folder: io.Folder) {
 // Has a frame's file show the picture that the edit puts there. It's durable after `sync`.
 pub fn Playback.link(edit self, folder: io.Folder, shot: Shot, frame: Int) {
   id = shot.timeline.frames[frame - 1]
-  file_details.make_hard_link_in(folder, pictures.path_of(shot, id), staged_link)
+  picture = pictures.path_of(shot, id)
+  file_details.make_hard_link_in(folder, picture, staged_link) catch e {
+    // Both names are valid, so :invalid stands for EMLINK.
+    if e.reason is :invalid { fail TooManyLinks { picture } }
+    fail e
+  }
+
   folder.rename(staged_link, path_of(shot, frame), durable: false)
   @links[frame] = id
 }

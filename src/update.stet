@@ -89,7 +89,13 @@ fn conform(folder: io.Folder, take shot: Shot, is_deferred: Bool) {
   Console.print(report.headline(shot))
   if is_deferred { return }
 
-  relink(folder, shot, stock, edit shown) catch e { fail Unfinished { reason: e.unquoted() } }
+  relink(folder, shot, stock, edit shown) catch e {
+    match e {
+      io.Error(cause) => fail Unfinished { reason: cause.unquoted() }
+      playback.TooManyLinks(cause) => fail Unfinished { reason: "{cause}" }
+    }
+  }
+
   stock.check_has(shot, shot.timeline.frames) catch e { fail Unfinished { reason: "{e}" } }
 }
 
