@@ -17,3 +17,19 @@
 5. An update touches only the frames that are wrong, and after a kill it goes straight to my newest
    edit.
 6. An edit is saved whole or not at all, and two at once don't undo each other.
+
+## Other rules
+- Files with the same bytes are one picture. The file that was captured is left where it is.
+- All of a shot's pictures have one extension, in either case (jpeg is jpg, and tiff is tif). Another
+  extension or an empty file is refused. The contents aren't decoded.
+- A refused edit captures none of its pictures. A killed one may leave some in pictures/, unlisted.
+- Pinning and unpinning count as edits. A frame has at most one pin.
+- A command that changes a shot waits for one that's running. `status`, `sheet` and `pictures` don't.
+- shot.json learns of changes made by hand at the next edit, `sync` or `verify`. `status` sees them
+  at once.
+- The frames of a missing or altered picture aren't ready, and the rest are still updated. Capturing
+  the same bytes again restores it.
+- A shot that's copied without its hard links gets new ones, and its old frames go to strays/.
+- A picture can't fill more frames than the disk allows links to one file (about 65,000 on ext4).
+  Such an edit is saved, and stays unfinished until it's shortened.
+- pictures/ and playback/ have to be real folders on one disk, and not symbolic links.
