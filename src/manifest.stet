@@ -59,6 +59,7 @@ pub fn describe(shot: Shot, shown: Playback) -> Manifest {
     }
   }
 
+  claim result.ready == plan.ready(shot.timeline.frames, shown.links)
   claim if result.finished {
     shown.foreign.is_empty() and plan.is_finished(result.shot.timeline.frames, shown.links)
   }

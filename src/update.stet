@@ -79,7 +79,9 @@ pub fn verify(path: Path) -> Int {
 
 fn conform(folder: io.Folder, take shot: Shot, is_deferred: Bool) {
   // No link is touched until the new edit's marks have replaced the old ones.
-  claim before relink(_, _, _, _) { publish returned _ }
+  claim before Playback.prepare(_, _) { publish returned _ }
+  claim before Playback.link(_, _, _, _) { publish returned _ }
+  claim before Playback.unlink(_, _, _, _) { publish returned _ }
 
   stock = pictures.take_stock(folder, edit shot)
   var shown = playback.survey(folder, shot, stock)
@@ -132,6 +134,7 @@ fn relink(folder: io.Folder, shot: Shot, stock: pictures.Stock, edit shown: Play
 // them. Otherwise a power cut could keep a frame's mark and lose its link.
 fn publish(folder: io.Folder, shot: Shot, shown: Playback) {
   claim before manifest.save(_, _) { io.Folder.sync(_, playback.folder_name) returned _ }
+  claim if succeeds { io.Folder.save(path: manifest.file_name) returned _ }
 
   playback.sync(folder)
   manifest.save(folder, manifest.describe(shot, shown))
