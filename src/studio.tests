@@ -1,6 +1,7 @@
 // Helpers for tests that run the real main on a simulated machine.
 import io
-import server/scenarios { CommandResult, main_host, run_command, write_file }
+import sim
+import server/scenarios { CommandResult, kill, main_host, run_command, write_file }
 import ./main
 
 // Runs a command on the shot in the folder s, and returns what it prints. It has to succeed.
@@ -33,10 +34,32 @@ pub fn contents_of(folder: Path) -> Text {
   visible.map(name => read_link("{folder}/{name}")).join("")
 }
 
-// The machine has an empty shot, and the pictures a.jpg to e.jpg, which each hold their letter.
-pub fn with_shot(scene: fn()) {
+// Kills a command just before its nth file operation. Returns false if it didn't make that many.
+pub fn kill_at(operation: Int, command: Str, shot: Str = "s") -> Bool {
+  (_, killed) = sim.pause_at_file_operation(
+    operation,
+    1m,
+    () => run_command("{shot} {command}"),
+    _ => {
+      kill()
+      true
+    },
+  )
+
+  killed is not none
+}
+
+// The machine has the pictures a.jpg to e.jpg, which each hold their letter.
+pub fn with_camera(scene: fn()) {
   scenarios.run(main.main, autostart: false, () => {
     for letter in ["a", "b", "c", "d", "e"] { write_file("{letter}.jpg", letter) }
+    scene()
+  })
+}
+
+// It also has an empty shot.
+pub fn with_shot(scene: fn()) {
+  with_camera(() => {
     _ = conform("init")
     scene()
   })

@@ -1,49 +1,11 @@
 // Updates that are killed, lose power, meet a failing disk or run at the same time.
 import json
-import sim
 import tasks
 import server/scenarios {
-  check_concurrent, kill, power_loss, read_file, run_command, start_command, write_file,
+  check_concurrent, power_loss, read_file, run_command, start_command, write_file,
 }
-import ./studio { contents_of, names_in, read_link, with_shot }
-
-// The edit in shot.json, with a letter for each frame, and how much of it is marked.
-data Published { letters: Text, ready_count: Int, is_finished: Bool }
-
-// Reads shot.json as playback software would, with none of the tool's code, and expects the disk to
-// bear it out. A picture holds the first letter of its source's name.
-fn audit() -> Published {
-  saved = json.parse(read_file("s/shot.json") else panic("shot.json is lost"))
-  captured = saved
-    .at("shot")
-    .at("pictures")
-    .items()
-    .map(picture => { "{picture.at("source").text().first_bytes(1)}" })
-
-  kept = contents_of("s/pictures")
-  for letter in captured { expect kept.contains(letter) }
-
-  wanted = saved.at("shot").at("timeline").at("frames").items().map(id => captured[id.int() - 1])
-  var ready_count = 0
-  for range in saved.at("ready").items() {
-    for frame in range.at("first").int()..=range.at("last").int() {
-      expect read_link("s/playback/{frame.zero_pad(6)}.jpg") == wanted[frame - 1]
-      ready_count += 1
-    }
-  }
-
-  is_finished = saved.at("finished").bool()
-  if is_finished {
-    expect ready_count == wanted.size
-    expect names_in("s/playback") == List.filled_by(wanted.size, at => "{(at + 1).zero_pad(6)}.jpg")
-  }
-
-  Published { letters: wanted.join(""), ready_count, is_finished }
-}
-
-fn finished(letters: Str) -> Published {
-  Published { letters, ready_count: letters.size, is_finished: true }
-}
+import ./audits { audit, finished }
+import ./studio { contents_of, kill_at, names_in, with_camera, with_shot }
 
 // Edits of the shot "aabbcc".
 table Trial | command: Str        | outcome: Str {
@@ -66,21 +28,6 @@ test "whatever fails, the marks are true, and the edit is saved whole or not at 
     power_loss()
     expect audit() == finished("e{letters}")
   })
-}
-
-// Kills a command just before its nth file operation. Returns false if it didn't make that many.
-fn kill_at(operation: Int, command: Str) -> Bool {
-  (_, killed) = sim.pause_at_file_operation(
-    operation,
-    1m,
-    () => run_command("s {command}"),
-    _ => {
-      kill()
-      true
-    },
-  )
-
-  killed is not none
 }
 
 const more_operations_than_an_edit = 160
@@ -172,5 +119,50 @@ test "three captures at once all get in" with scenarios {
     )
     state = audit()
     expect state.is_finished and state.letters.bytes.sorted() == "abc".bytes
+  })
+}
+
+test "whatever fails, init leaves no shot or an empty one, and can be run again" with scenarios {
+  with_camera(() => {
+    exit_code = simulate(() => run_command("s init").exit_code)
+    if read_file("s/shot.json") is none {
+      expect exit_code != 0
+      _ = studio.conform("init")
+    }
+
+    expect audit() == finished("")
+
+    _ = studio.conform("capture a.jpg")
+    power_loss()
+    expect audit() == finished("a")
+  })
+}
+
+const more_operations_than_init = 60
+
+test "a shot isn't lost with a folder that a killed init left unsynced" with scenarios {
+  shot = each("s", "film/scene/s")
+  operation = each(1..=more_operations_than_init)
+  with_camera(() => {
+    if kill_at(operation, "init", shot) { expect operation < more_operations_than_init }
+    if read_file("{shot}/shot.json") is none { expect run_command("{shot} init").exit_code == 0 }
+    expect run_command("{shot} capture a.jpg").exit_code == 0
+    power_loss()
+    expect run_command("{shot} verify").stdout == "1 picture intact\n"
+  })
+}
+
+test "of two inits at once, one is refused" with scenarios {
+  with_camera(() => {
+    check_concurrent("s init --type png", "s init --type jpg", reads: ["s capture a.jpg"])
+  })
+}
+
+test "init doesn't start over a shot that has lost its shot.json" with scenarios {
+  with_shot(() => {
+    _ = studio.conform("capture a.jpg")
+    scenarios.remove_file("s/shot.json")
+    expect run_command("s init") == studio.stopped(1, "refused: s/pictures exists already")
+    expect contents_of("s/pictures") == "a"
   })
 }
