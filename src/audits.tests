@@ -1,23 +1,23 @@
 // Checks shot.json against the simulated disk.
 import json
 import server/scenarios { read_file }
-import ./studio { contents_of, names_in, read_link }
+import ./studio { names_in, read_link }
 
 // The edit in shot.json, with a letter for each frame, and how much of it is marked.
 pub data Published { letters: Text, ready_count: Int, is_finished: Bool }
 
 // Reads shot.json as playback software would, with none of the tool's code, and expects the disk to
-// bear it out. A picture holds the first letter of its source's name.
-pub fn audit() -> Published {
+// bear it out. A picture holds the first letter of its source's name. `lost` has those whose files
+// the test itself has removed or altered.
+pub fn audit(lost: Str = "") -> Published {
   saved = json.parse(read_file("s/shot.json") else panic("shot.json is lost"))
-  captured = saved
-    .at("shot")
-    .at("pictures")
-    .items()
-    .map(picture => { "{picture.at("source").text().first_bytes(1)}" })
-
-  kept = contents_of("s/pictures")
-  for letter in captured { expect kept.contains(letter) }
+  var captured = List<Text>()
+  for at, picture in saved.at("shot").at("pictures").items() {
+    letter = "{picture.at("source").text().first_bytes(1)}"
+    name = "{(at + 1).zero_pad(6)}-{picture.at("sha256").text().first_bytes(16)}.jpg"
+    if not lost.contains(letter) { expect read_link("s/pictures/{name}") == letter }
+    captured.push(letter)
+  }
 
   wanted = saved.at("shot").at("timeline").at("frames").items().map(id => captured[id.int() - 1])
   var ready_count = 0

@@ -87,8 +87,8 @@ pub fn identify(source: cli.File, file_type: FileType) -> Picture {
   Picture { source: name, sha256: digest_of(contents) }
 }
 
-// Copies in each source as the picture at the same place in `ids`, durably. That also restores a
-// picture that's missing or was altered.
+// Copies in each source as the picture at the same place in `ids`. That also restores a picture
+// that's missing or was altered. They're all durable after `sync`.
 pub fn keep(folder: io.Folder, shot: Shot, sources: [cli.File], ids: [PictureId]) {
   require sources.size == ids.size
 
@@ -101,10 +101,9 @@ pub fn keep(folder: io.Folder, shot: Shot, sources: [cli.File], ids: [PictureId]
     if folder.exists(path) { strays.set_aside(folder, [path]) }
     folder.save_new(path, contents, mode: read_only)
   }
-
-  // A picture that was here already may be from a run that was killed before it synced the name.
-  folder.sync(folder_name)
 }
+
+pub fn sync(folder: io.Folder) { folder.sync(folder_name) }
 
 fn read_source(source: cli.File) -> List<u8> {
   file_details.open_regular_file(source.path()).read_all()

@@ -1,6 +1,7 @@
 // Pictures and frames that something other than the tool has changed.
-import server/scenarios { main_host, run_command }
-import ./studio { conform, contents_of, stopped, with_shot }
+import server/scenarios { main_host, power_loss, read_file, run_command }
+import ./audits { audit, finished }
+import ./studio { conform, contents_of, kill_at, names_in, stopped, with_shot }
 
 const picture_b = "pictures/000002-3e23e8160039594a.jpg"
 
@@ -18,6 +19,8 @@ fn overwrite(path: Path, is_decay: Bool) {
   if is_decay {
     file_details.set_times(path, before.modified, before.modified)
   }
+
+  io.sync(path)
 }
 
 fn alter_frame_2(is_decay: Bool) {
@@ -61,5 +64,91 @@ test "an altered picture's frames aren't ready until it's captured again" with s
     _ = conform("reshoot 2 b.jpg")
     expect contents_of("s/playback") == "abcd" and contents_of("s/pictures") == "abcd"
     expect contents_of("s/strays/1") == "x"
+  })
+}
+
+// `leaves` is what frame 2 holds afterward.
+table Harm | leaves: Str {
+  removed  | "b"
+  painted  | "x"
+  decayed  | "x"
+}
+
+// Makes the shot "abc", and then harms picture b behind the tool's back.
+fn with_harmed_shot(harm: Harm, scene: fn()) {
+  with_shot(() => {
+    _ = conform("capture a.jpg b.jpg c.jpg")
+    match harm {
+      :removed => remove(picture_b)
+      :painted => alter_frame_2(false)
+      :decayed => alter_frame_2(true)
+    }
+
+    scene()
+  })
+}
+
+fn is_set_aside(letter: Str) -> Bool {
+  names_in("s/strays").any(number => contents_of("s/strays/{number}").contains(letter))
+}
+
+test "whatever fails, verify leaves a sound shot as it was" with scenarios {
+  with_shot(() => {
+    _ = conform("capture a.jpg b.jpg c.jpg")
+    before = read_file("s/shot.json")
+    outcome = simulate(() => run_command("s verify"))
+    if outcome.exit_code == 0 { expect outcome.stdout == "3 pictures intact\n" }
+    expect read_file("s/shot.json") == before and audit() == finished("abc")
+  })
+}
+
+test "whatever fails, verify never passes a harmed picture, and unmarks only its frames"
+    with scenarios {
+  with_harmed_shot(each(Harm.all), () => {
+    before = read_file("s/shot.json")
+    outcome = simulate(() => run_command("s verify"))
+    expect outcome.exit_code != 0
+    if outcome.stderr.contains("missing or altered") or read_file("s/shot.json") != before {
+      expect audit(lost: "b")
+        == audits.Published { letters: "abc", ready_count: 2, is_finished: false }
+    }
+
+    expect run_command("s verify") == stopped(3, "failed: missing or altered: {picture_b}")
+    power_loss()
+    expect conform("status").ends_with("ready: 1, 3\nnot ready: 2\nunfinished: run sync\n")
+  })
+}
+
+test "whatever fails, restoring a picture loses nothing, and can be tried again" with scenarios {
+  (harm, is_known) = (each(Harm.all), each(true, false))
+  with_harmed_shot(harm, () => {
+    if is_known { expect run_command("s verify").exit_code == 3 }
+    before = read_file("s/shot.json")
+    exit_code = simulate(() => run_command("s reshoot 2 b.jpg").exit_code)
+
+    // Until the tool has seen the harm, shot.json still marks frame 2.
+    if is_known or read_file("s/shot.json") != before { expect audit(lost: "b").letters == "abc" }
+    if exit_code == 0 { expect audit() == finished("abc") } else { _ = conform("reshoot 2 b.jpg") }
+
+    power_loss()
+    expect audit() == finished("abc")
+    expect is_set_aside(harm.leaves)
+  })
+}
+
+const more_operations_than_a_restore = 200
+
+test "a run doesn't trust a picture that a killed restore left unsynced" with scenarios {
+  (harm, next) = (each(Harm.removed, :painted), each("verify", "sync"))
+  operation = each(1..=more_operations_than_a_restore)
+  with_harmed_shot(harm, () => {
+    if kill_at(operation, "reshoot 2 b.jpg") { expect operation < more_operations_than_a_restore }
+    is_restored = run_command("s {next}").exit_code == 0
+    power_loss()
+    _ = audit(lost: if is_restored { "" } else { "b" })
+
+    // The last copy of the picture, or the painted one, is still somewhere.
+    in_place = contents_of("s/pictures") + contents_of("s/playback")
+    expect in_place.contains(harm.leaves) or is_set_aside(harm.leaves)
   })
 }

@@ -130,12 +130,14 @@ fn relink(folder: io.Folder, shot: Shot, stock: pictures.Stock, edit shown: Play
   Console.print("linked {stale.size}, removed {leftovers.size}")
 }
 
-// The links are synced first, even those that were found right, since a killed run may have made
-// them. Otherwise a power cut could keep a frame's mark and lose its link.
+// The pictures and links are synced first, even those that were found right, since a killed run may
+// have made them. Otherwise a power cut could keep a frame's mark and lose its picture or its link.
 fn publish(folder: io.Folder, shot: Shot, shown: Playback) {
+  claim before manifest.save(_, _) { io.Folder.sync(_, pictures.folder_name) returned _ }
   claim before manifest.save(_, _) { io.Folder.sync(_, playback.folder_name) returned _ }
   claim if succeeds { io.Folder.save(path: manifest.file_name) returned _ }
 
+  pictures.sync(folder)
   playback.sync(folder)
   manifest.save(folder, manifest.describe(shot, shown))
 }
