@@ -65,7 +65,11 @@ pub fn take_stock(folder: io.Folder, edit shot: Shot) -> Stock {
 }
 
 fn is_intact(folder: io.Folder, path: Str, digest: Str) -> Bool {
-  folder.stat(path)?.kind == :file and digest_of(folder.read(path)) == digest
+  if folder.stat(path)?.kind != :file { return false }
+
+  // `status` takes no lock, so a restore may have set the file aside since.
+  contents = folder.read(path) catch io.Error { reason: :missing, .. } { return false }
+  digest_of(contents) == digest
 }
 
 // The digest is in the name so that a picture left by a killed capture, whose number was never

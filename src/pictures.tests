@@ -1,4 +1,5 @@
 // Pictures and frames that something other than the tool has changed.
+import sim
 import server/scenarios { main_host, power_loss, read_file, run_command }
 import ./audits { audit, finished }
 import ./studio { conform, contents_of, kill_at, names_in, stopped, with_shot }
@@ -150,5 +151,43 @@ test "a run doesn't trust a picture that a killed restore left unsynced" with sc
     // The last copy of the picture, or the painted one, is still somewhere.
     in_place = contents_of("s/pictures") + contents_of("s/playback")
     expect in_place.contains(harm.leaves) or is_set_aside(harm.leaves)
+  })
+}
+
+const more_operations_than_status = 40
+
+test "status works while a picture is being restored" with scenarios {
+  operation = each(1..=more_operations_than_status)
+  with_harmed_shot(:painted, () => {
+    (during, restore) = sim.pause_at_file_operation(
+      operation,
+      1m,
+      () => conform("status"),
+      _ => conform("reshoot 2 b.jpg"),
+    )
+    if restore is not none { expect operation < more_operations_than_status }
+    expect during.contains("ready: 1, 3\n") or during.contains("ready: 1-3\n")
+  })
+}
+
+test "status takes a picture that's set aside just as it's read for a missing one" with scenarios {
+  operation = each(1..=more_operations_than_status)
+  with_harmed_shot(:painted, () => {
+    (during, removal) =
+      sim.pause_at_file_operation(operation, 1m, () => conform("status"), _ => remove(picture_b))
+    if removal is not none { expect operation < more_operations_than_status }
+    expect during.contains("ready: 1, 3\n")
+  })
+}
+
+test "a frame whose picture is missing is withdrawn without a new revision" with scenarios {
+  with_harmed_shot(:removed, () => {
+    reading = audits.read_shot()
+    expect run_command("s sync").exit_code == 4
+
+    // So a player has to read shot.json again if it can't open a frame.
+    expect audits.read_shot().revision == reading.revision
+    expect names_in("s/playback") == ["000001.jpg", "000003.jpg"]
+    expect audits.read_shot().ready == [1, 3]
   })
 }

@@ -1,10 +1,9 @@
 // Updates that are killed, lose power, meet a failing disk or run at the same time.
-import json
 import tasks
 import server/scenarios {
   check_concurrent, power_loss, read_file, run_command, start_command, write_file,
 }
-import ./audits { audit, finished }
+import ./audits { audit, finished, read_shot }
 import ./studio { contents_of, kill_at, names_in, with_camera, with_shot }
 
 // Edits of the shot "aabbcc".
@@ -58,17 +57,12 @@ test "after a kill, a newer edit links only the frames that differ from the disk
   })
 }
 
-fn marked_count() -> Int {
-  saved = json.parse(read_file("s/shot.json") else panic("shot.json is lost"))
-  saved.at("ready").items().map(range => range.at("last").int() - range.at("first").int() + 1).sum()
-}
-
 test "a long update marks each batch as it goes" with scenarios {
   with_shot(() => {
     _ = studio.conform("capture a.jpg --on 150 --defer")
     var seen = List<Int>()
     sync = start_command("s sync")
-    while sync.wait_for_exit(1ms) is none { _ = seen.push_unique(marked_count()) }
+    while sync.wait_for_exit(1ms) is none { _ = seen.push_unique(read_shot().ready.size) }
     _ = seen.push_unique(audit().ready_count)
     expect seen == [0, 48, 96, 144, 150]
   })

@@ -1,0 +1,100 @@
+// Readers that take no lock: a player that follows README.md's advice, and `status`.
+import sim
+import tasks
+import server/scenarios { run_command }
+import ./audits { Reading, read_shot }
+import ./studio { conform, with_shot }
+
+// The rest of the advice, once shot.json has been read: open the ready frames, and check that the
+// revision hasn't changed. Returns false if it has. Otherwise the frames have to be right.
+fn play(reading: Reading) -> Bool {
+  opened = reading.open_frames()
+  if read_shot().revision != reading.revision { return false }
+  expect opened == reading.promised()
+  true
+}
+
+const more_operations_than_an_edit = 160
+
+test "a player gets the right frames, wherever an edit has got to" with scenarios {
+  command = each("insert 2 d.jpg", "cut 2-3", "reshoot 3-4 d.jpg", "move 5-6 1", "sync")
+  operation = each(1..=more_operations_than_an_edit)
+  with_shot(() => {
+    _ = conform("capture a.jpg b.jpg c.jpg --on 2")
+    _ = conform("reshoot 6 a.jpg --defer")
+    early = read_shot()
+    (_, paused) = sim.pause_at_file_operation(
+      operation,
+      1m,
+      () => conform(command),
+      _ => {
+        midway = read_shot()
+        expect play(midway)
+        expect play(early) or command != "sync"
+        midway
+      },
+    )
+
+    if paused is some(midway) {
+      expect operation < more_operations_than_an_edit
+      _ = play(midway)
+    }
+  })
+}
+
+test "a player notices an edit that's undone before it looks again" with scenarios {
+  with_shot(() => {
+    _ = conform("capture a.jpg b.jpg")
+    reading = read_shot()
+    _ = conform("reshoot 1 b.jpg")
+    expect reading.open_frames() != reading.promised()
+    _ = conform("reshoot 1 a.jpg")
+    expect read_shot().revision != reading.revision
+  })
+}
+
+// Plays the shot again and again, up to this revision's finished sequence, which it returns.
+fn watch(revision: Int) -> Text {
+  loop {
+    reading = read_shot()
+    if play(reading) and reading.revision == revision and reading.is_finished {
+      return reading.letters.join("")
+    }
+
+    sim.sleep(1ms)
+  }
+}
+
+test "a player keeps up with two animators who edit at once" with scenarios {
+  with_shot(() => {
+    _ = conform("capture a.jpg b.jpg c.jpg")
+    (seen, _, _) = simulate(
+      only: [],
+      () => tasks.all(
+        () => watch(4),
+        () => conform("insert 1 d.jpg") + conform("cut 2"),
+        () => conform("capture e.jpg"),
+      ),
+    )
+    expect seen == "dbce"
+  })
+}
+
+const more_operations_than_status = 40
+
+test "an edit during status can only make it report less" with scenarios {
+  (command, kept) = each(("reshoot 3-4 d.jpg", "1-2, 5-6"), ("cut 2-3", "1"), ("cut 1-6", "none"))
+  operation = each(1..=more_operations_than_status)
+  with_shot(() => {
+    _ = conform("capture a.jpg b.jpg c.jpg --on 2")
+    before = conform("status")
+    (during, edit_output) =
+      sim.pause_at_file_operation(operation, 1m, () => conform("status"), _ => conform(command))
+    if edit_output is not none { expect operation < more_operations_than_status }
+    headline = before.lines()[0]
+    expect during == before
+      or during == conform("status")
+      or (during.starts_with("{headline}\nready: {kept}\n")
+        and during.ends_with("unfinished: run sync\n"))
+  })
+}
