@@ -52,7 +52,75 @@ spec fn shifted(frame: Int, added: Int, cut: Span?) -> Int? {
   if frame > span.last { frame + added - (span.last - span.first + 1) } else { none }
 }
 
+// How many of the first `count` frames a cut leaves.
+spec fn left_of(count: Int, cut: Span?) -> Int {
+  span = cut else return count
+  min(count, span.first - 1) + max(count - span.last, 0)
+}
+
+pub spec fn length_after(change: Edit, length: Int) -> Int {
+  match change {
+    :insert(_, pictures, exposures, cut) => left_of(length, cut) + pictures.size * exposures
+    :hold(_, extra, cut) => left_of(length, cut) + extra
+    :cut(span) => left_of(length, span)
+    :reshoot(_, _) | :move(_, _) => length
+  }
+}
+
+// Every frame that the edit names exists, and the result can be numbered.
+pub spec fn fits(change: Edit, length: Int) -> Bool {
+  has_room = length_after(change, length) <= max_frames
+  match change {
+    :insert(at, _, _, cut) => 1 <= at <= length + 1 and is_within(cut, length) and has_room
+    :hold(frame, _, cut) => frame <= length and is_within(cut, length) and has_room
+    :reshoot(span, _) => span.last <= length
+    :cut(span) => span.last <= length and has_room
+    :move(span, to) => span.last <= length and to + span.last - span.first <= length
+  }
+}
+
+spec fn is_within(cut: Span?, length: Int) -> Bool {
+  if cut is some(span) { span.last <= length } else { true }
+}
+
+// All that an edit does to the pictures in the frames.
+pub spec fn is_outcome(before: [PictureId], change: Edit, after: [PictureId]) -> Bool {
+  after.size == length_after(change, before.size)
+    and has_old_frames(before, change, after)
+    and has_new_frames(before, change, after)
+}
+
+// Each old frame that isn't cut takes its picture with it, unless it's reshot.
+spec fn has_old_frames(before: [PictureId], change: Edit, after: [PictureId]) -> Bool {
+  every frame in 1..before.size + 1 {
+    if destination(change, frame) is some(to) {
+      after.get(to - 1)
+        == if change is :reshoot(span, picture) and span.first <= frame <= span.last {
+          picture
+        } else {
+          before[frame - 1]
+        }
+    }
+  }
+}
+
+// The new frames come straight after what's left of the old ones in front of them.
+spec fn has_new_frames(before: [PictureId], change: Edit, after: [PictureId]) -> Bool {
+  match change {
+    :insert(at, pictures, exposures, cut) => every n in 0..pictures.size * exposures {
+      after.get(left_of(at - 1, cut) + n) == pictures.get(n / exposures)
+    }
+    :hold(frame, extra, cut) => every n in 0..extra {
+      after.get(left_of(frame, cut) + n) == before.get(frame - 1)
+    }
+    :reshoot(_, _) | :cut(_) | :move(_, _) => true
+  }
+}
+
 pub fn rearrange(frames: [PictureId], change: Edit) -> List<Slot> {
+  claim succeeds == fits(change, frames.size)
+  claim if succeeds { is_outcome(frames, change, result.map(slot => slot.picture)) }
+
   // Each old frame that isn't cut is at its destination, and nowhere else.
   claim if succeeds {
     every frame in 1..frames.size + 1 {

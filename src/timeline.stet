@@ -42,6 +42,10 @@ pub fn Timeline.apply(edit self, change: Edit) {
     any pin in @pins { destination(change, pin.frame) != pin.frame }
   }
 
+  // Any other edit that fits the shot is made.
+  claim (fails edits.Misfit(_)) == not edits.fits(change, (old @frames).size)
+  claim if succeeds { edits.is_outcome(old @frames, change, @frames) }
+
   // The dialogue meets the picture that it met before, unless that very frame was reshot.
   claim @pins == old @pins
   claim every pin in @pins {
