@@ -68,6 +68,16 @@ pub fn Timeline.apply(edit self, change: Edit) {
 }
 
 pub fn Timeline.pin(edit self, frame: FrameNumber, dialogue: Str) {
+  // Any frame that exists can be pinned once. The frames and the other pins stay as they are.
+  claim succeeds == (frame <= @frames.size and not (old @pins).any(pin => pin.frame == frame))
+  claim if succeeds {
+    @pins.has(Pin { frame, dialogue }) and @pins.size == (old @pins).size + 1
+  }
+
+  claim every pin in old @pins { @pins.has(pin) }
+  claim if fails { @pins == old @pins }
+  claim @frames == old @frames
+
   edits.check_frame(frame, @frames.size)
   if @pins.first_where(pin => pin.frame == frame) is some(taken) {
     fail Refusal.already_pinned(taken)
@@ -77,6 +87,13 @@ pub fn Timeline.pin(edit self, frame: FrameNumber, dialogue: Str) {
 }
 
 pub fn Timeline.unpin(edit self, frame: FrameNumber) {
+  // It takes off this frame's pin, and no other.
+  claim succeeds == (old @pins).any(pin => pin.frame == frame)
+  claim every pin in old @pins { pin.frame == frame or @pins.has(pin) }
+  claim every pin in @pins { pin.frame != frame and (old @pins).has(pin) }
+  claim if fails { @pins == old @pins }
+  claim @frames == old @frames
+
   if not @pins.any(pin => pin.frame == frame) { fail Refusal.not_pinned(frame) }
   @pins.retain(pin => pin.frame != frame)
 }
