@@ -1,5 +1,7 @@
 // conform SHOT COMMAND
 import cli
+import file_changes
+import file_details
 import io
 import printf
 import ./command_line { Options }
@@ -12,6 +14,45 @@ import ./update
 
 // Nothing writes shot.json without syncing the links that it marks.
 claim never uses manifest.save except [update.publish]
+
+// These are the only ways to change a file. The first group can't alter or lose one, apart from the
+// hidden draft of a save that was killed. Each of the second group has a rule below.
+claim never uses files except [
+  files.read,
+  io.Folder.open_to_edit,
+  io.Folder.open_or_create,
+  io.Folder.lock,
+  io.Folder.make_folders,
+  io.Folder.sync,
+  file_details.make_hard_link_in,
+  file_changes.remove_temps,
+
+  io.Folder.save,
+  io.Folder.save_new,
+  io.Folder.remove,
+  io.Folder.rename,
+  io.Folder.rename_new,
+]
+
+// No file in pictures/ or strays/ is written over or removed.
+claim before io.Folder.save(_, path, _, _, durable) { path == "shot.json" and durable }
+claim before io.Folder.remove(_, path, _) { path == ".next-frame" or path.starts_with("playback/") }
+
+claim before io.Folder.rename(_, from, to, _, _) {
+  from == ".next-frame" and to.starts_with("playback/")
+}
+
+// A picture only leaves pictures/ for strays/, and only if it was just found not to be as captured.
+claim before io.Folder.rename_new(_, from, to, _, into) {
+  to.starts_with("strays/")
+    and into is none
+    and (from.starts_with("playback/") or last pictures.is_intact(path: from) returned false)
+}
+
+// A new picture is read-only.
+claim before io.Folder.save_new(_, path, _, mode, durable) {
+  path.starts_with("pictures/") and mode == 0o444 and durable
+}
 
 table Exit   | code: u8 {
   refused    | 1

@@ -65,6 +65,18 @@ pub fn take_stock(folder: io.Folder, edit shot: Shot) -> Stock {
 }
 
 fn is_intact(folder: io.Folder, path: Str, digest: Str) -> Bool {
+  claim if succeeds {
+    result == any io.Folder.read(_, from, _) returned contents {
+      from == path and digest_of(contents) == digest
+    }
+  }
+
+  // It only answers without reading the file if there's no file to read.
+  claim if succeeds {
+    io.Folder.read(path: path) called
+      or any io.Folder.stat(_, at) returned found { at == path and found?.kind != :file }
+  }
+
   if folder.stat(path)?.kind != :file { return false }
 
   // `status` takes no lock, so a restore may have set the file aside since.
@@ -95,6 +107,27 @@ pub fn identify(source: cli.File, file_type: FileType) -> Picture {
 // that's missing or was altered. They're all durable after `sync`.
 pub fn keep(folder: io.Folder, shot: Shot, sources: [cli.File], ids: [PictureId]) {
   require sources.size == ids.size
+
+  // Each picture's file is found right, or else is written with bytes that have its digest.
+  claim if succeeds {
+    every id in ids {
+      is_intact(_, path_of(shot, id), shot.picture(id).sha256) returned true
+        or io.Folder.save_new(path: path_of(shot, id)) returned _
+    }
+  }
+
+  claim before io.Folder.save_new(_, path, contents, _, _) {
+    any id in ids {
+      path == path_of(shot, id) and digest_of(contents) == shot.picture(id).sha256
+    }
+  }
+
+  // A file is only judged by the digest of the picture whose name it has.
+  claim before is_intact(_, path, digest) {
+    any id in ids {
+      path == path_of(shot, id) and digest == shot.picture(id).sha256
+    }
+  }
 
   for at, id in ids {
     path = path_of(shot, id)

@@ -1,6 +1,6 @@
 // Pictures and frames that something other than the tool has changed.
 import sim
-import server/scenarios { main_host, power_loss, read_file, run_command }
+import server/scenarios { main_host, power_loss, read_file, run_command, write_file }
 import ./audits { audit, finished }
 import ./studio { conform, contents_of, kill_at, names_in, stopped, with_shot }
 
@@ -189,5 +189,26 @@ test "a frame whose picture is missing is withdrawn without a new revision" with
     expect audits.read_shot().revision == reading.revision
     expect names_in("s/playback") == ["000001.jpg", "000003.jpg"]
     expect audits.read_shot().ready == [1, 3]
+  })
+}
+
+test "a file that the camera rewrites during its capture isn't kept under the wrong digest"
+    with scenarios {
+  operation = each(1..=more_operations_than_a_restore)
+  with_shot(() => {
+    (outcome, rewrite) = sim.pause_at_file_operation(
+      operation,
+      1m,
+      () => run_command("s capture a.jpg"),
+      _ => write_file("a.jpg", "z"),
+    )
+    if rewrite is not none { expect operation < more_operations_than_a_restore }
+    if outcome.exit_code == 0 {
+      expect contents_of("s/playback") is "a" | "z"
+      expect conform("verify") == "1 picture intact\n"
+    } else {
+      expect outcome.exit_code == 3 and outcome.stderr.contains("changed")
+      expect audit() == finished("") and contents_of("s/pictures") == ""
+    }
   })
 }

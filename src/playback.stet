@@ -23,6 +23,7 @@ pub TooManyLinks is Shown {
 
 // `foreign` has the path of everything that isn't a numbered link to a picture in stock.
 pub type Playback { pub readonly links: Links, pub readonly foreign: List<Text> }
+  claim every path in @foreign { path.starts_with("playback/") }
 
 pub fn Playback.new() -> Playback { Playback { links: Map(), foreign: [] } }
 
