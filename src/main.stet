@@ -12,8 +12,10 @@ import ./pictures
 import ./timeline { Refusal }
 import ./update
 
-// Nothing writes shot.json without syncing the links that it marks.
+// Nothing writes shot.json without syncing the links that it marks, or outside the claims on `run`.
+claim never uses io.Folder.save except [manifest.save]
 claim never uses manifest.save except [update.publish]
+claim never uses update.publish except [commands.run]
 
 // These are the only ways to change a file. The first group can't alter or lose one, apart from the
 // hidden draft of a save that was killed. Each of the second group has a rule below.

@@ -48,6 +48,11 @@ pub fn Stock.picture_at(self, file: io.Stat) -> PictureId? {
 // Writing to a playback frame writes to its picture, so a picture that looks different from when it
 // was last checked is read again.
 pub fn take_stock(folder: io.Folder, edit shot: Shot) -> Stock {
+  // It only changes when each picture was checked.
+  claim identical(shot, Shot { ..old shot, pictures: shot.pictures })
+  claim shot.pictures.size == (old shot).pictures.size
+  claim every at, picture in shot.pictures { picture.sha256 == (old shot).pictures[at].sha256 }
+
   var stock = Stock {}
   for at, id in shot.picture_ids() {
     path = path_of(shot, id)

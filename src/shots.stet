@@ -31,11 +31,32 @@ pub fn Shot.picture_ids(self) -> List<PictureId> {
   List.filled_by(@pictures.size, at => PictureId(at + 1))
 }
 
+spec fn Shot.lists(self, id: PictureId, digest: Str) -> Bool {
+  1 <= Int(id) <= @pictures.size and @pictures[Int(id) - 1].sha256 == digest
+}
+
 // Returns each picture's id. One with the same bytes as an earlier picture gets that one's id.
 pub fn Shot.register(edit self, captured: [Picture]) -> List<PictureId> {
+  claim result.size == captured.size
+  claim every at, id in result { @lists(id, captured[at].sha256) }
+
+  // It only adds to the list, and only pictures that it returns.
+  claim every at in (old @pictures).size..@pictures.size { result.has(PictureId(at + 1)) }
+  claim (old @pictures).is_prefix_of(@pictures)
+  claim identical(self, Shot { ..old self, pictures: @pictures })
+
   var known = Map<Text, PictureId>(), ids = List<PictureId>()
-  for at, picture in @pictures { known[picture.sha256] = PictureId(at + 1) }
-  for picture in captured {
+  for at, picture in @pictures {
+    invariant every digest, id in known { @lists(id, digest) }
+
+    known[picture.sha256] = PictureId(at + 1)
+  }
+
+  for done, picture in captured {
+    invariant every digest, id in known { @lists(id, digest) }
+    invariant ids.size == done and every at, id in ids { @lists(id, captured[at].sha256) }
+    invariant every at in (old @pictures).size..@pictures.size { ids.has(PictureId(at + 1)) }
+
     id = copy known.get_or_insert(picture.sha256, PictureId(@pictures.size + 1))
     if Int(id) > @pictures.size { @pictures.push(picture) }
     ids.push(id)

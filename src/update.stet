@@ -8,6 +8,7 @@ import ./pictures
 import ./plan
 import ./playback { Playback }
 import ./report
+import ./rules
 import ./shots { FileType, Shot }
 import ./timeline { Timeline }
 
@@ -30,7 +31,9 @@ pub data Job { path: Path, is_deferred: Bool }
 pub fn create(path: Path, file_type: FileType) {
   folder = io.Folder.open_or_create(path)
   _lock = folder.lock()
-  for name in [manifest.file_name, pictures.folder_name, playback.folder_name] {
+  for at, name in [manifest.file_name, pictures.folder_name, playback.folder_name] {
+    invariant at == 0 or io.Folder.exists(_, manifest.file_name) returned false
+
     if folder.exists(name) { fail Occupied { path: folder.name_of(name) } }
   }
 
@@ -78,6 +81,8 @@ pub fn verify(path: Path) -> Int {
 }
 
 fn conform(folder: io.Folder, take shot: Shot, is_deferred: Bool) {
+  claim before manifest.save(_, now) { rules.is_same_edit(old shot, now.shot) }
+
   // No link is touched until the new edit's marks have replaced the old ones.
   claim before Playback.prepare(_, _) { publish returned _ }
   claim before Playback.link(_, _, _, _) { publish returned _ }

@@ -98,6 +98,7 @@ test "two edits at once act as if one came after the other" with scenarios {
     ("hold 1 1", "pin 2 oh"),
     ("pin 2 oh", "cut 1"),
     ("sync", "cut 1"),
+    ("verify", "capture c.jpg"),
   )
   with_shot(() => {
     _ = studio.conform("capture a.jpg b.jpg --defer")
