@@ -70,6 +70,10 @@ pub fn run(path: Path, command: Command, is_deferred: Bool) {
     manifest.save never called and pictures.keep never called
   }
 
+  claim before report.status(state) {
+    last manifest.load_confirmed returned confirmed and state == confirmed
+  }
+
   job = Job { path, is_deferred }
   match command {
     :init(options) => update.create(path, options.file_type)

@@ -14,6 +14,12 @@ pub data Manifest { finished: Bool, ready: List<Span>, shot: Shot }
 
 pub Manifest is Json { is_saved = true }
 
+pub spec fn Manifest.marks(self, frame: Int) -> Bool { covers(@ready, frame) }
+
+spec fn covers(runs: [Span], frame: Int) -> Bool {
+  any span in runs { span.first <= frame <= span.last }
+}
+
 pub data Damaged { path: Text, reason: Text }
 
 pub Damaged is Shown {
@@ -36,19 +42,56 @@ pub fn load(folder: io.Folder) -> Manifest {
 // Like `load`, without the marks that the disk no longer bears out, as after a frame is deleted by
 // hand. It needs no lock, since an update that's under way can only make it report less.
 pub fn load_confirmed(folder: io.Folder) -> Manifest {
+  claim never uses files except [files.read]
+  claim if succeeds {
+    last load returned saved
+      and last playback.survey returned shown
+      and is_confirmed(saved, shown, result)
+  }
+
   saved = load(folder)
-  var shot = saved.shot
+  var shot = copy saved.shot
   stock = pictures.take_stock(folder, edit shot)
-  shown = playback.survey(folder, shot, stock)
+  confirm(saved, playback.survey(folder, shot, stock))
+}
+
+// A frame is ready in `confirmed` exactly if it was marked and still matches the edit. It's
+// finished exactly if it was marked so, and still has no gap, no leftover and no other file.
+pub spec fn is_confirmed(saved: Manifest, shown: Playback, confirmed: Manifest) -> Bool {
+  frames = saved.shot.timeline.frames
+  confirmed.shot == saved.shot
+    and confirmed.finished
+      == (saved.finished and shown.foreign.is_empty() and plan.is_complete(frames, shown.links))
+    and every frame: Int {
+      confirmed.marks(frame) == (saved.marks(frame) and plan.matches(frames, shown.links, frame))
+    }
+}
+
+fn confirm(take saved: Manifest, shown: Playback) -> Manifest {
+  claim is_confirmed(old saved, shown, result)
+
   var marked: Links = Map()
-  for span in saved.ready {
-    for frame in span.first..=span.last {
+  for done, span in saved.ready {
+    invariant every at: Int {
+      marked.get(at) == if covers(saved.ready[..done], at) { shown.links.get(at) } else { none }
+    }
+
+    for frame in span.first..span.last + 1 {
+      invariant every at: Int {
+        marked.get(at)
+          == if covers(saved.ready[..done], at) or span.first <= at < frame {
+            shown.links.get(at)
+          } else {
+            none
+          }
+      }
+
       if shown.links.get(frame) is some(id) { marked[frame] = id }
     }
   }
 
-  finished = saved.finished and describe(shot, shown).finished
-  Manifest { finished, ready: plan.ready(shot.timeline.frames, marked), shot }
+  finished = saved.finished and describe(saved.shot, shown).finished
+  Manifest { finished, ready: plan.ready(saved.shot.timeline.frames, marked), shot: saved.shot }
 }
 
 // The marks are worked out afresh at each save, and never carried over from an earlier one.
@@ -60,9 +103,9 @@ pub fn describe(shot: Shot, shown: Playback) -> Manifest {
   }
 
   claim result.ready == plan.ready(shot.timeline.frames, shown.links)
-  claim if result.finished {
-    shown.foreign.is_empty() and plan.is_finished(result.shot.timeline.frames, shown.links)
-  }
+  claim result.shot == shot
+  claim result.finished
+    == (shown.foreign.is_empty() and plan.is_complete(shot.timeline.frames, shown.links))
 
   frames = shot.timeline.frames
   finished = shown.foreign.is_empty() and plan.is_finished(frames, shown.links)

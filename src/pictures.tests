@@ -12,6 +12,14 @@ fn remove(path: Str) {
   })
 }
 
+fn link_b(path: Str) {
+  main_host().run_function(() => {
+    file_details.make_hard_link_in(io.Folder.open_to_edit("s"), picture_b, path) catch _ {
+      panic("can't link it")
+    }
+  })
+}
+
 // Writes "x" over a file in place, as a paint program might. Decay leaves its time as it was.
 fn overwrite(path: Path, is_decay: Bool) {
   before = io.stat(path) else panic("it's missing")
@@ -210,5 +218,25 @@ test "a file that the camera rewrites during its capture isn't kept under the wr
       expect outcome.exit_code == 3 and outcome.stderr.contains("changed")
       expect audit() == finished("") and contents_of("s/pictures") == ""
     }
+  })
+}
+
+test "status doesn't call a shot finished once a file is added by hand" with scenarios {
+  name = each("000003.jpg", "000001.jpeg", "1.jpg", ".hidden")
+  with_shot(() => {
+    _ = conform("capture a.jpg b.jpg")
+    link_b("playback/{name}")
+    expect conform("status").ends_with("ready: 1-2\nunfinished: run sync\n")
+    _ = conform("sync")
+    expect audit() == finished("ab")
+  })
+}
+
+test "status doesn't mark a frame that's right, but that no update has synced" with scenarios {
+  with_shot(() => {
+    _ = conform("capture a.jpg")
+    _ = conform("capture b.jpg --defer")
+    link_b("playback/000002.jpg")
+    expect conform("status").ends_with("ready: 1\nnot ready: 2\nunfinished: run sync\n")
   })
 }

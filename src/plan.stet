@@ -10,6 +10,12 @@ pub spec fn matches(frames: [PictureId], links: Links, frame: Int) -> Bool {
   1 <= frame <= frames.size and links.get(frame) == frames[frame - 1]
 }
 
+// It has no gaps and no leftover frames.
+pub spec fn is_complete(frames: [PictureId], links: Links) -> Bool {
+  (every frame in 1..frames.size + 1 { matches(frames, links, frame) })
+    and (every frame, _ in links { frame <= frames.size })
+}
+
 pub fn ready(frames: [PictureId], links: Links) -> List<Span> {
   require frames.size <= max_frames
 
@@ -23,6 +29,9 @@ pub fn ready(frames: [PictureId], links: Links) -> List<Span> {
       any span in result { span.has(frame) }
     }
   }
+
+  // They're in order, with a gap between each and the next.
+  claim every at in 1..result.size { result[at - 1].last + 1 < result[at].first }
 
   var runs = List<Span>()
   for frame in 1..frames.size + 1 {
@@ -56,21 +65,14 @@ pub fn stale(frames: [PictureId], links: Links) -> List<Int> {
 
 // The links past the end of the edit. The highest is first, so that removing them opens no gap.
 pub fn leftovers(frames: [PictureId], links: Links) -> List<Int> {
-  claim every frame in result { frame > frames.size }
+  claim every frame in result { frame > frames.size and links.has(frame) }
   claim every frame, _ in links { frame <= frames.size or result.has(frame) }
 
   links.keys().filter(frame => frame > frames.size).sorted().reversed()
 }
 
 pub fn is_finished(frames: [PictureId], links: Links) -> Bool {
-  // A finished sequence has no gaps and no leftover frames.
-  claim if result {
-    every frame in 1..frames.size + 1 { matches(frames, links, frame) }
-  }
-
-  claim if result {
-    every frame, _ in links { frame <= frames.size }
-  }
+  claim result == is_complete(frames, links)
 
   stale(frames, links).is_empty() and leftovers(frames, links).is_empty()
 }
