@@ -9,6 +9,7 @@ import ./commands
 import ./edits
 import ./manifest
 import ./pictures
+import ./playback
 import ./timeline { Refusal }
 import ./update
 
@@ -16,6 +17,13 @@ import ./update
 claim never uses io.Folder.save except [manifest.save]
 claim never uses manifest.save except [update.publish]
 claim never uses update.publish except [commands.run]
+
+// Nothing touches a frame outside the claims on `conform`.
+claim never uses io.Folder.rename except [playback.Playback.link]
+claim never uses io.Folder.remove except [playback.Playback.unlink, playback.Playback.prepare]
+claim never uses playback.Playback.link except [update.conform]
+claim never uses playback.Playback.unlink except [update.conform]
+claim never uses playback.Playback.prepare except [update.conform]
 
 // These are the only ways to change a file. The first group can't alter or lose one, apart from the
 // hidden draft of a save that was killed. Each of the second group has a rule below.

@@ -36,6 +36,8 @@ pub fn Stock.has(self, id: PictureId) -> Bool { @ids.has(id) }
 
 // Fails unless it has all of these pictures.
 pub fn Stock.check_has(self, shot: Shot, wanted: [PictureId]) {
+  claim succeeds == wanted.all(id => @has(id))
+
   absent = Set.of(wanted).difference(@ids).keys()
   if not absent.is_empty() { fail Lost { paths: absent.map(id => path_of(shot, id)) } }
 }

@@ -55,6 +55,10 @@ pub fn stale(frames: [PictureId], links: Links) -> List<Int> {
 
   claim every frame in 1..frames.size + 1 { matches(frames, links, frame) or result.has(frame) }
 
+  claim every at in 0..result.size {
+    every later in at + 1..result.size { result[at] < result[later] }
+  }
+
   var wrong = List<Int>()
   for frame in 1..frames.size + 1 {
     if links.get(frame) != frames[frame - 1] { wrong.push(frame) }

@@ -47,6 +47,11 @@ pub fn survey(folder: io.Folder, shot: Shot, stock: Stock) -> Playback {
 
 // Clears the way for new links.
 pub fn Playback.prepare(edit self, folder: io.Folder) {
+  claim before io.Folder.remove(_, path, _) { path == staged_link }
+  claim before strays.set_aside(_, paths) { paths == old @foreign }
+  claim if succeeds { strays.set_aside returned _ and @foreign.is_empty() }
+  claim identical(@links, old @links)
+
   folder.make_folders(folder_name)
   folder.remove(staged_link, durable: false)
   strays.set_aside(folder, @foreign)
@@ -55,6 +60,27 @@ pub fn Playback.prepare(edit self, folder: io.Folder) {
 
 // Has a frame's file show the picture that the edit puts there. It's durable after `sync`.
 pub fn Playback.link(edit self, folder: io.Folder, shot: Shot, frame: Int) {
+  // The frame's file is replaced by a link to its picture, and it's only recorded once that's done.
+  claim before io.Folder.rename(_, from, to, _, _) {
+    to == path_of(shot, frame)
+      and file_details.make_hard_link_in(
+        _,
+        pictures.path_of(shot, shot.timeline.frames[frame - 1]),
+        from,
+      ) returned _
+  }
+
+  claim if succeeds {
+    io.Folder.rename returned _ and @links.get(frame) == shot.timeline.frames[frame - 1]
+  }
+
+  claim if fails { @links.get(frame) == (old @links).get(frame) }
+  claim every other: Int {
+    other == frame or @links.get(other) == (old @links).get(other)
+  }
+
+  claim @foreign == old @foreign
+
   id = shot.timeline.frames[frame - 1]
   picture = pictures.path_of(shot, id)
   file_details.make_hard_link_in(folder, picture, staged_link) catch e {
@@ -69,6 +95,14 @@ pub fn Playback.link(edit self, folder: io.Folder, shot: Shot, frame: Int) {
 
 // It's durable after `sync`.
 pub fn Playback.unlink(edit self, folder: io.Folder, shot: Shot, frame: Int) {
+  claim before io.Folder.remove(_, path, _) { path == path_of(shot, frame) }
+  claim if succeeds { io.Folder.remove returned _ and not @links.has(frame) }
+  claim every other: Int {
+    other == frame or @links.get(other) == (old @links).get(other)
+  }
+
+  claim @foreign == old @foreign
+
   folder.remove(path_of(shot, frame), durable: false)
   _ = @links.swap_remove(frame)
 }

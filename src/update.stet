@@ -80,6 +80,11 @@ pub fn verify(path: Path) -> Int {
   shot.pictures.size
 }
 
+// None of this update's saves has marked the frame, or called the sequence finished.
+spec fn is_unmarked(frame: Int) -> Bool {
+  every manifest.save(_, saved) returned _ { not saved.marks(frame) and not saved.finished }
+}
+
 fn conform(folder: io.Folder, take shot: Shot, is_deferred: Bool) {
   claim before manifest.save(_, now) { rules.is_same_edit(old shot, now.shot) }
 
@@ -87,6 +92,15 @@ fn conform(folder: io.Folder, take shot: Shot, is_deferred: Bool) {
   claim before Playback.prepare(_, _) { publish returned _ }
   claim before Playback.link(_, _, _, _) { publish returned _ }
   claim before Playback.unlink(_, _, _, _) { publish returned _ }
+
+  // A frame isn't touched while shot.json marks it, so a kill at any point leaves true marks.
+  claim before Playback.link(_, _, _, frame) { is_unmarked(frame) }
+  claim before Playback.unlink(_, _, _, frame) { is_unmarked(frame) }
+
+  // An update that's neither deferred nor cut short leaves the sequence finished.
+  claim if succeeds and not is_deferred {
+    last manifest.save(_, saved) returned _ and saved.finished
+  }
 
   stock = pictures.take_stock(folder, edit shot)
   var shown = playback.survey(folder, shot, stock)
@@ -112,17 +126,48 @@ fn relink(folder: io.Folder, shot: Shot, stock: pictures.Stock, edit shown: Play
     not plan.matches(shot.timeline.frames, old shown.links, touched)
   }
 
-  claim before Playback.unlink(_, _, _, touched) { touched > shot.timeline.frames.size }
+  claim before Playback.unlink(_, _, _, touched) {
+    touched > shot.timeline.frames.size and (old shown.links).has(touched)
+  }
+
+  // Any other file is set aside before a link can take its name.
+  claim before Playback.link(_, _, _, _) { Playback.prepare returned _ }
+
+  claim before Playback.link(_, _, _, touched) { is_unmarked(touched) }
+  claim if succeeds and shot.timeline.frames.all(id => stock.has(id)) {
+    last manifest.save(_, saved) returned _ and saved.finished
+  }
 
   frames = shot.timeline.frames
   stale = plan.stale(frames, shown.links).filter(frame => stock.has(frames[frame - 1]))
   leftovers = plan.leftovers(frames, shown.links)
 
+  prove every i in 0..stale.size {
+    every j in i + 1..stale.size { stale[i] < stale[j] }
+  }
+
   shown.prepare(folder)
-  for frame in leftovers { shown.unlink(folder, shot, frame) }
+  for done, frame in leftovers {
+    invariant shown.foreign.is_empty()
+    invariant every at: Int {
+      shown.links.get(at)
+        == if leftovers[..done].has(at) { none } else { (old shown.links).get(at) }
+    }
+
+    shown.unlink(folder, shot, frame)
+  }
 
   batch_size = max(min_batch_size, frames.size.ceil_div(max_batches))
   for done, frame in stale {
+    invariant shown.foreign.is_empty()
+    invariant every at, _ in shown.links { at <= frames.size }
+    invariant every at in 1..frames.size + 1 {
+      plan.matches(frames, shown.links, at)
+        == (plan.matches(frames, old shown.links, at) or stale[..done].has(at))
+    }
+
+    invariant every later in done..stale.size { is_unmarked(stale[later]) }
+
     if done > 0 and done % batch_size == 0 {
       publish(folder, shot, shown)
       Console.print("linked {done} of {stale.size}")
@@ -140,6 +185,7 @@ fn relink(folder: io.Folder, shot: Shot, stock: pictures.Stock, edit shown: Play
 fn publish(folder: io.Folder, shot: Shot, shown: Playback) {
   claim before manifest.save(_, _) { io.Folder.sync(_, pictures.folder_name) returned _ }
   claim before manifest.save(_, _) { io.Folder.sync(_, playback.folder_name) returned _ }
+  claim before manifest.save(_, saved) { saved == manifest.describe(shot, shown) }
   claim if succeeds { io.Folder.save(path: manifest.file_name) returned _ }
 
   pictures.sync(folder)
