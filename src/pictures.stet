@@ -55,6 +55,25 @@ pub fn take_stock(folder: io.Folder, edit shot: Shot) -> Stock {
   claim shot.pictures.size == (old shot).pictures.size
   claim every at, picture in shot.pictures { picture.sha256 == (old shot).pictures[at].sha256 }
 
+  // An inode only stands for the picture whose file was found to have it.
+  claim if succeeds {
+    every inode, id in result.by_inode {
+      result.has(id) and any io.Folder.stat(_, path) returned some(file) {
+        path == path_of(old shot, id) and inode == (file.device, file.inode)
+      }
+    }
+  }
+
+  // A picture that has no stamp is only in stock if its bytes were read, and have its digest.
+  claim if succeeds {
+    every at, picture in (old shot).pictures {
+      id = PictureId(at + 1)
+      if result.has(id) and picture.checked is none {
+        is_intact(_, path_of(old shot, id), picture.sha256) returned true
+      }
+    }
+  }
+
   var stock = Stock {}
   for at, id in shot.picture_ids() {
     path = path_of(shot, id)

@@ -1,6 +1,7 @@
 // The playback folder, whose numbered files are hard links to the captured pictures.
 import file_details
 import io
+import ./edits { PictureId }
 import ./pictures { Stock }
 import ./plan { Links }
 import ./shots { Shot }
@@ -27,11 +28,38 @@ pub type Playback { pub readonly links: Links, pub readonly foreign: List<Text> 
 
 pub fn Playback.new() -> Playback { Playback { links: Map(), foreign: [] } }
 
+spec fn is_link(entry: io.Entry, shot: Shot, stock: Stock, frame: Int, id: PictureId) -> Bool {
+  "{folder_name}/{entry.name}" == path_of(shot, frame) and stock.picture_at(entry.stat) == id
+}
+
+spec fn Playback.accounts_for(self, entries: [io.Entry], shot: Shot, stock: Stock) -> Bool {
+  (every frame, id in @links {
+    any entry in entries { is_link(entry, shot, stock, frame, id) }
+  })
+    and every entry in entries {
+      path = "{folder_name}/{entry.name}"
+      @foreign.has(path) or any frame, _ in @links { path == path_of(shot, frame) }
+    }
+}
+
 // Goes by inodes and not by a record of past work, so it's right wherever an update was cut off.
 pub fn survey(folder: io.Folder, shot: Shot, stock: Stock) -> Playback {
+  // Each link that it reports was listed, and all else that was listed is foreign.
+  claim if succeeds {
+    if io.Folder.list returned _ {
+      last io.Folder.list(_, listed) returned entries
+        and listed == folder_name
+        and result.accounts_for(entries, shot, stock)
+    } else {
+      result.links.is_empty()
+    }
+  }
+
   var found = Playback.new()
   entries = folder.list(folder_name) catch io.Error { reason: :missing, .. } { [] }
-  for entry in entries {
+  for done, entry in entries {
+    invariant found.accounts_for(entries[..done], shot, stock)
+
     path = "{folder_name}/{entry.name}"
     number = spans.parse_frame(entry.name.cut('.').0)
     picture = stock.picture_at(entry.stat)

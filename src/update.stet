@@ -70,6 +70,18 @@ pub fn Job.sync(self) {
 
 // Reads every picture again, and publishes what can still be trusted. Returns how many there are.
 pub fn verify(path: Path) -> Int {
+  claim if succeeds {
+    last manifest.load returned saved
+      and result == saved.shot.pictures.size
+      and every at, picture in saved.shot.pictures {
+        pictures.is_intact(
+          _,
+          pictures.path_of(saved.shot, PictureId(at + 1)),
+          picture.sha256,
+        ) returned true
+      }
+  }
+
   folder = io.Folder.open_to_edit(path)
   _lock = folder.lock()
   var shot = manifest.load(folder).shot
