@@ -27,6 +27,14 @@ pub Damaged is Shown {
 }
 
 pub fn load(folder: io.Folder) -> Manifest {
+  // It repairs nothing, so the rules on what's saved compare with what the file really said.
+  claim if succeeds {
+    last io.Folder.read(_, from, _) returned contents
+      and from == file_name
+      and last json.decode_saved<Manifest>(contents) returned saved
+      and result == saved
+  }
+
   path = folder.name_of(file_name)
   contents = folder.read(file_name)
   saved = json.decode_saved<Manifest>(contents) catch e { fail Damaged { path, reason: "{e}" } }
@@ -113,5 +121,9 @@ pub fn describe(shot: Shot, shown: Playback) -> Manifest {
 }
 
 pub fn save(folder: io.Folder, manifest: Manifest) {
+  claim before io.Folder.save(_, _, contents, _, _) {
+    contents.ends_with("\n") and json.spells(contents[..contents.size - 1], manifest)
+  }
+
   folder.save(file_name, json.encode(manifest) + "\n")
 }

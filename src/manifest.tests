@@ -1,9 +1,33 @@
-// Readers that take no lock: a player that follows README.md's advice, and `status`.
+// Reading shot.json back, and readers that take no lock: a player that follows README.md's advice,
+// and `status`.
 import sim
+import system { FakeDisk, FileTime }
 import tasks
 import server/scenarios { run_command }
 import ./audits { Reading, read_shot }
 import ./studio { conform, with_shot }
+
+type Nanos = Int where 0 <= it < 1_000_000_000
+
+test "what's saved is loaded as it was" (
+  source: Text,
+  dialogue: Text,
+  seconds: Int,
+  nanos: Nanos?,
+  ready: List<Span>,
+  finished: Bool,
+) with Fs, Disk, FileInfo, FileControl = FakeDisk.new() {
+  checked =
+    nanos.map(part => shots.Stamp { size: 1, modified: FileTime.from_seconds(seconds, part) })
+  var shot = Shot { file_type: "jpg", revision: 2, last_edit: dialogue }
+  ids = shot.register([shots.Picture { source, sha256: "0".repeat(64), checked }])
+  shot.timeline.apply(:insert(1, ids, 3, none))
+  shot.timeline.pin(2, dialogue)
+  written = Manifest { finished, ready, shot }
+  folder = io.Folder.open_or_create("s")
+  save(folder, written)
+  expect load(folder) == written
+}
 
 // The rest of the advice, once shot.json has been read: open the ready frames, and check that the
 // revision hasn't changed. Returns false if it has. Otherwise the frames have to be right.
