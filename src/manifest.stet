@@ -80,10 +80,6 @@ fn confirm(take saved: Manifest, shown: Playback) -> Manifest {
 
   var marked: Links = Map()
   for done, span in saved.ready {
-    invariant every at: Int {
-      marked.get(at) == if covers(saved.ready[..done], at) { shown.links.get(at) } else { none }
-    }
-
     for frame in span.first..span.last + 1 {
       invariant every at: Int {
         marked.get(at)

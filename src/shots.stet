@@ -46,16 +46,11 @@ pub fn Shot.register(edit self, captured: [Picture]) -> List<PictureId> {
   claim identical(self, Shot { ..old self, pictures: @pictures })
 
   var known = Map<Text, PictureId>(), ids = List<PictureId>()
-  for at, picture in @pictures {
-    invariant every digest, id in known { @lists(id, digest) }
-
-    known[picture.sha256] = PictureId(at + 1)
-  }
+  for at, picture in @pictures { known[picture.sha256] = PictureId(at + 1) }
 
   for done, picture in captured {
     invariant every digest, id in known { @lists(id, digest) }
     invariant ids.size == done and every at, id in ids { @lists(id, captured[at].sha256) }
-    invariant every at in (old @pictures).size..@pictures.size { ids.has(PictureId(at + 1)) }
 
     id = copy known.get_or_insert(picture.sha256, PictureId(@pictures.size + 1))
     if Int(id) > @pictures.size { @pictures.push(picture) }
