@@ -38,6 +38,24 @@ fn alter_frame_2(is_decay: Bool) {
   })
 }
 
+// Puts a new file in picture b's place, as `exiftool -P` or a restore from a bad backup would.
+fn replace_b(contents: Str, keeps_time: Bool) {
+  path: Path = "s/pictures/000002-3e23e8160039594a.jpg"
+  main_host().run_function(() => {
+    {
+      before = io.stat(path) else panic("it's missing")
+      io.save("new", contents)
+      if keeps_time {
+        file_details.set_times("new", before.modified, before.modified)
+      }
+
+      io.rename("new", path)
+    } catch _ {
+      panic("can't replace it")
+    }
+  })
+}
+
 test "a frame that's deleted by hand isn't ready until it's linked again" with scenarios {
   with_shot(() => {
     _ = conform("capture a.jpg b.jpg c.jpg")
@@ -73,6 +91,16 @@ test "an altered picture's frames aren't ready until it's captured again" with s
     _ = conform("reshoot 2 b.jpg")
     expect contents_of("s/playback") == "abcd" and contents_of("s/pictures") == "abcd"
     expect contents_of("s/strays/1") == "x"
+  })
+}
+
+test "a file that takes a picture's place, with its size and time, isn't played" with scenarios {
+  with_shot(() => {
+    _ = conform("capture a.jpg b.jpg c.jpg")
+    replace_b("x", keeps_time: true)
+    expect run_command("s sync").exit_code == 4
+    expect audit(lost: "b").ready_count == 2
+    expect contents_of("s/playback") == "ac" and contents_of("s/strays/1") == "b"
   })
 }
 
