@@ -20,39 +20,30 @@ fn link_b(path: Str) {
   })
 }
 
-// Writes "x" over a file in place, as a paint program might. Decay leaves its time as it was.
-fn overwrite(path: Path, is_decay: Bool) {
-  before = io.stat(path) else panic("it's missing")
-  file_details.chmod(path, 0o644)
-  io.open_to_write(path).write_at(0, "x")
-  if is_decay {
-    file_details.set_times(path, before.modified, before.modified)
+// A change to picture b. A paint program writes over its frame, `exiftool -P` puts a new file in
+// its place, and decay leaves its size and time as they were.
+data Tampering { contents: Text = "x", is_new_file: Bool = false, keeps_time: Bool = false }
+
+fn Tampering.write(self) {
+  picture: Path = "s/pictures/000002-3e23e8160039594a.jpg"
+  before = io.stat(picture) else panic("it's missing")
+  file_details.chmod(picture, 0o644)
+  if @is_new_file {
+    io.save(picture, @contents)
+  } else {
+    io.open_to_write(picture).write_at(0, @contents)
   }
 
-  io.sync(path)
+  if @keeps_time {
+    file_details.set_times(picture, before.modified, before.modified)
+  }
+
+  io.sync(picture)
 }
 
-fn alter_frame_2(is_decay: Bool) {
+fn tamper(how: Tampering) {
   main_host().run_function(() => {
-    overwrite("s/playback/000002.jpg", is_decay) catch _ { panic("can't write it") }
-  })
-}
-
-// Puts a new file in picture b's place, as `exiftool -P` or a restore from a bad backup would.
-fn replace_b(contents: Str, keeps_time: Bool) {
-  path: Path = "s/pictures/000002-3e23e8160039594a.jpg"
-  main_host().run_function(() => {
-    {
-      before = io.stat(path) else panic("it's missing")
-      io.save("new", contents)
-      if keeps_time {
-        file_details.set_times("new", before.modified, before.modified)
-      }
-
-      io.rename("new", path)
-    } catch _ {
-      panic("can't replace it")
-    }
+    how.write() catch _ { panic("can't write it") }
   })
 }
 
@@ -80,7 +71,7 @@ test "an altered picture's frames aren't ready until it's captured again" with s
   is_decay = each(false, true)
   with_shot(() => {
     _ = conform("capture a.jpg b.jpg c.jpg")
-    alter_frame_2(is_decay)
+    tamper(Tampering { keeps_time: is_decay })
     if is_decay { expect run_command("s verify").exit_code == 3 }
     expect conform("status").contains("ready: 1, 3\n")
 
@@ -97,10 +88,31 @@ test "an altered picture's frames aren't ready until it's captured again" with s
 test "a file that takes a picture's place, with its size and time, isn't played" with scenarios {
   with_shot(() => {
     _ = conform("capture a.jpg b.jpg c.jpg")
-    replace_b("x", keeps_time: true)
+    tamper(Tampering { is_new_file: true, keeps_time: true })
     expect run_command("s sync").exit_code == 4
     expect audit(lost: "b").ready_count == 2
     expect contents_of("s/playback") == "ac" and contents_of("s/strays/1") == "b"
+  })
+}
+
+test "however a picture's file is changed, the next update marks none of its frames"
+    with scenarios {
+  how = Tampering {
+    contents: each("x", "xx"),
+    is_new_file: each(false, true),
+    keeps_time: each(false, true),
+  }
+
+  (defer, command) = (each("", "--defer"), each("sync", "hold 2 1", "move 2 1", "capture d.jpg"))
+  with_shot(() => {
+    _ = conform("capture a.jpg b.jpg c.jpg {defer}")
+    tamper(how)
+
+    // Decay changes nothing but the bytes, so it takes `verify` to find it.
+    if how == Tampering { keeps_time: true } { expect run_command("s verify").exit_code == 3 }
+    expect run_command("s {command}").exit_code == 4
+    state = audit(lost: "b")
+    expect state.ready_count == state.letters.size - state.letters.count("b")
   })
 }
 
@@ -117,8 +129,8 @@ fn with_harmed_shot(harm: Harm, scene: fn()) {
     _ = conform("capture a.jpg b.jpg c.jpg")
     match harm {
       :removed => remove(picture_b)
-      :painted => alter_frame_2(false)
-      :decayed => alter_frame_2(true)
+      :painted => tamper(Tampering {})
+      :decayed => tamper(Tampering { keeps_time: true })
     }
 
     scene()
