@@ -14,11 +14,16 @@ test "what's saved is loaded as it was" (
   dialogue: Text,
   seconds: Int,
   nanos: Nanos?,
+  inode: Int?,
   ready: List<Span>,
   finished: Bool,
 ) with Fs, Disk, FileInfo, FileControl = FakeDisk.new() {
-  checked =
-    nanos.map(part => shots.Stamp { size: 1, modified: FileTime.from_seconds(seconds, part) })
+  checked = nanos.map(part => shots.Stamp {
+    size: 1,
+    modified: FileTime.from_seconds(seconds, part),
+    inode,
+  })
+
   var shot = Shot { file_type: "jpg", revision: 2, last_edit: dialogue }
   ids = shot.register([shots.Picture { source, sha256: "0".repeat(64), checked }])
   shot.timeline.apply(:insert(1, ids, 3, none))

@@ -47,6 +47,13 @@ pub fn Stock.picture_at(self, file: io.Stat) -> PictureId? {
   @by_inode.get((file.device, file.inode))
 }
 
+spec fn is_stamped(picture: Picture, file: io.Stat) -> Bool {
+  picture.checked is some(stamp)
+    and stamp.inode == file.inode
+    and stamp.size == file.size
+    and stamp.modified == file.modified
+}
+
 // Writing to a playback frame writes to its picture, so a picture that looks different from when it
 // was last checked is read again.
 pub fn take_stock(folder: io.Folder, edit shot: Shot) -> Stock {
@@ -64,14 +71,23 @@ pub fn take_stock(folder: io.Folder, edit shot: Shot) -> Stock {
     }
   }
 
-  // A picture that has no stamp is only in stock if its bytes were read, and have its digest.
+  // A picture is only in stock if its bytes were read and have its digest, or if its file is the
+  // one that was stamped, and looks as it did.
   claim if succeeds {
     every at, picture in (old shot).pictures {
       id = PictureId(at + 1)
-      if result.has(id) and picture.checked is none {
+      if result.has(id) {
         is_intact(_, path_of(old shot, id), picture.sha256) returned true
+          or any io.Folder.stat(_, path) returned some(file) {
+            path == path_of(old shot, id) and is_stamped(picture, file)
+          }
       }
     }
+  }
+
+  // No other picture has a stamp, which a later run would trust.
+  claim if succeeds {
+    every at, picture in shot.pictures { picture.checked is none or result.has(PictureId(at + 1)) }
   }
 
   var stock = Stock {}
@@ -80,7 +96,7 @@ pub fn take_stock(folder: io.Folder, edit shot: Shot) -> Stock {
     edit picture = shot.pictures[at]
     checked = picture.checked.take()
     file = folder.stat(path) else continue
-    stamp = Stamp { size: file.size, modified: file.modified }
+    stamp = Stamp { size: file.size, modified: file.modified, inode: file.inode }
     if checked != stamp and not is_intact(folder, path, picture.sha256) { continue }
     picture.checked = stamp
     stock.by_inode[(file.device, file.inode)] = id

@@ -4,6 +4,7 @@ import server/scenarios { main_host, power_loss, read_file, run_command, write_f
 import ./audits { audit, finished }
 import ./studio { conform, contents_of, kill_at, names_in, stopped, with_shot }
 
+const digits = ascii_set("0123456789")
 const picture_b = "pictures/000002-3e23e8160039594a.jpg"
 
 fn remove(path: Str) {
@@ -113,6 +114,20 @@ test "however a picture's file is changed, the next update marks none of its fra
     expect run_command("s {command}").exit_code == 4
     state = audit(lost: "b")
     expect state.ready_count == state.letters.size - state.letters.count("b")
+  })
+}
+
+test "a shot whose stamps have no inode has its pictures read again" with scenarios {
+  with_shot(() => {
+    _ = conform("capture a.jpg b.jpg")
+    [first, between, last] = (read_file("s/shot.json") else "").split_text(`,"inode":`)
+        .list() else {
+      panic("it hasn't two stamps")
+    }
+
+    write_file("s/shot.json", first + between.trim_chars(digits) + last.trim_chars(digits))
+    tamper(Tampering { keeps_time: true })
+    expect conform("status").contains("ready: 1\nnot ready: 2\n")
   })
 }
 

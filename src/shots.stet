@@ -9,7 +9,12 @@ pub type FileType = Text
 
 pub type Digest = Text where it.size == 64 and it.bytes.all(byte => byte is 'a'..='f' | '0'..='9')
 
-pub data Stamp { size: Int, modified: FileTime }
+// It has no device, since a disk's number can change each time that it's mounted.
+pub data Stamp {
+  size: Int,
+  modified: FileTime,
+  inode: Int? = none,  // none if an earlier version saved it, and then it matches no file
+}
 
 pub data Picture {
   source: Text,  // the file that it was first captured from
