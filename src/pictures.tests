@@ -1,5 +1,6 @@
 // Pictures and frames that something other than the tool has changed.
 import sim
+import system { FakeDisk }
 import server/scenarios { main_host, power_loss, read_file, run_command, write_file }
 import ./audits { audit, finished }
 import ./studio { conform, contents_of, kill_at, names_in, stopped, with_shot }
@@ -45,6 +46,18 @@ fn Tampering.write(self) {
 fn tamper(how: Tampering) {
   main_host().run_function(() => {
     how.write() catch _ { panic("can't write it") }
+  })
+}
+
+fn make_unreadable(frame: Path) {
+  main_host().run_function(() => {
+    {
+      file = io.open(frame)
+      file_details.chmod(frame, 0)
+      file.sync()
+    } catch _ {
+      panic("can't change its mode")
+    }
   })
 }
 
@@ -129,6 +142,28 @@ test "a shot whose stamps have no inode has its pictures read again" with scenar
     tamper(Tampering { keeps_time: true })
     expect conform("status").contains("ready: 1\nnot ready: 2\n")
   })
+}
+
+test "a picture that can't be read isn't ready, and doesn't hide an altered one" with scenarios {
+  with_shot(() => {
+    _ = conform("capture a.jpg b.jpg c.jpg")
+    tamper(Tampering { keeps_time: true })
+    make_unreadable("s/playback/000003.jpg")
+    expect run_command("s verify").exit_code == 3
+    expect audit(lost: "bc").ready_count == 1
+
+    _ = conform("insert 2 b.jpg c.jpg --cut 2-3")
+    expect audit() == finished("abc")
+  })
+}
+
+test "a read error means that a picture isn't intact"
+    with Fs, Disk, FileInfo, FileControl = FakeDisk.new() {
+  Fs.files["s/a.jpg"] = ['a']
+  folder = io.Folder.open_to_read("s")
+  Fs.read.answer_next(:failed(:other))
+  expect not is_intact(folder, "a.jpg", digest_of("a"))
+  expect is_intact(folder, "a.jpg", digest_of("a"))
 }
 
 // `leaves` is what frame 2 holds afterward.
