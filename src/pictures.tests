@@ -166,11 +166,12 @@ test "a read error means that a picture isn't intact"
   expect is_intact(folder, "a.jpg", digest_of("a"))
 }
 
-// `leaves` is what frame 2 holds afterward.
-table Harm | leaves: Str {
-  removed  | "b"
-  painted  | "x"
-  decayed  | "x"
+// `leaves` is what reading frame 2 gives afterward.
+table Harm   | leaves: Str {
+  removed    | "b"
+  painted    | "x"
+  decayed    | "x"
+  unreadable | "access is denied"
 }
 
 // Makes the shot "abc", and then harms picture b behind the tool's back.
@@ -181,9 +182,26 @@ fn with_harmed_shot(harm: Harm, scene: fn()) {
       :removed => remove(picture_b)
       :painted => tamper(Tampering {})
       :decayed => tamper(Tampering { keeps_time: true })
+      :unreadable => make_unreadable("s/playback/000002.jpg")
     }
 
     scene()
+  })
+}
+
+test "whatever the harm, verify withdraws those frames, and the rest can be edited" with scenarios {
+  (harm, other) = (each(Harm.all), each(none, 1, 3))
+  with_harmed_shot(harm, () => {
+    if other is some(frame) { make_unreadable("s/playback/{frame.zero_pad(6)}.jpg") }
+    sound = [1, 3].filter(frame => other != frame)
+    expect run_command("s verify").exit_code == 3
+    expect audits.read_shot().ready == sound
+    expect conform("status").ends_with("unfinished: run sync\n")
+    expect run_command("s capture d.jpg").exit_code == 4
+    expect audits.read_shot().ready == sound + [4]
+
+    _ = conform("insert 1 a.jpg b.jpg c.jpg --cut 1-3")
+    expect audit() == finished("abcd")
   })
 }
 
