@@ -27,8 +27,8 @@
 - A command that changes a shot waits for one that's running. `status`, `sheet` and `pictures` don't.
 - shot.json learns of changes made by hand at the next edit, `sync` or `verify`. `status` sees them
   at once.
-- The frames of a missing or altered picture aren't ready, and the rest are still updated. Capturing
-  the same bytes again restores it.
+- The frames of a missing, altered or unreadable picture aren't ready, and the rest are still
+  updated. Capturing the same bytes again restores it, and so does a later run that can read it.
 - A shot that's copied without its hard links gets new ones, and its old frames go to strays/.
 - A picture can't fill more frames than the disk allows links to one file (about 65,000 on ext4).
   Such an edit is saved, and stays unfinished until it's shortened.

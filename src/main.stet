@@ -52,7 +52,7 @@ claim before io.Folder.rename(_, from, to, _, _) {
   from == ".next-frame" and to.starts_with("playback/")
 }
 
-// A picture only leaves pictures/ for strays/, and only if it was just found not to be as captured.
+// A picture only leaves pictures/ for strays/, and only if it has just failed to read as captured.
 claim before io.Folder.rename_new(_, from, to, _, into) {
   to.starts_with("strays/")
     and into is none

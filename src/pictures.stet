@@ -26,7 +26,7 @@ pub Unusable is Shown {
 pub data Lost { paths: List<Text> }
 
 pub Lost is Shown {
-  fn text(self) -> Text { "missing or altered: {@paths.join(", ")}" }
+  fn text(self) -> Text { "missing, altered or unreadable: {@paths.join(", ")}" }
 }
 
 // The pictures that are on the disk unaltered, by device and inode.
@@ -121,8 +121,11 @@ fn is_intact(folder: io.Folder, path: Str, digest: Str) -> Bool {
 
   if folder.stat(path)?.kind != :file { return false }
 
-  // `status` takes no lock, so a restore may have set the file aside since.
-  contents = folder.read(path) catch io.Error { reason: :missing, .. } { return false }
+  // `status` takes no lock, so a restore may have set the file aside since. :other is a bad sector.
+  contents = folder.read(path) catch io.Error { reason: :missing | :denied | :other, .. } {
+    return false
+  }
+
   digest_of(contents) == digest
 }
 
@@ -146,7 +149,7 @@ pub fn identify(source: cli.File, file_type: FileType) -> Picture {
 }
 
 // Copies in each source as the picture at the same place in `ids`. That also restores a picture
-// that's missing or was altered. They're all durable after `sync`.
+// that's missing, altered or unreadable. They're all durable after `sync`.
 pub fn keep(folder: io.Folder, shot: Shot, sources: [cli.File], ids: [PictureId]) {
   require sources.size == ids.size
 

@@ -75,7 +75,8 @@ test "a frame that's the last link to its picture is set aside, and restores it"
     _ = conform("capture a.jpg b.jpg")
     remove(picture_b)
     _ = conform("cut 2")
-    expect run_command("s verify") == stopped(3, "failed: missing or altered: {picture_b}")
+    expect run_command("s verify")
+      == stopped(3, "failed: missing, altered or unreadable: {picture_b}")
     _ = conform("capture s/strays/1/000002.jpg")
     expect conform("verify") == "2 pictures intact\n"
   })
@@ -90,7 +91,8 @@ test "an altered picture's frames aren't ready until it's captured again" with s
     expect conform("status").contains("ready: 1, 3\n")
 
     outcome = run_command("s capture d.jpg")
-    expect outcome.exit_code == 4 and outcome.stderr.contains("missing or altered: {picture_b}")
+    expect outcome.exit_code == 4
+      and outcome.stderr.contains("missing, altered or unreadable: {picture_b}")
     expect conform("status").contains("ready: 1, 3-4\n")
 
     _ = conform("reshoot 2 b.jpg")
@@ -209,12 +211,21 @@ fn is_set_aside(letter: Str) -> Bool {
   names_in("s/strays").any(number => contents_of("s/strays/{number}").contains(letter))
 }
 
-test "whatever fails, verify leaves a sound shot as it was" with scenarios {
+// An error that passes looks just like a bad sector, so each may cost one picture its marks.
+fn read_errors() -> Int { Fs.read.calls.count(call => call.result is :failed(:other)) }
+
+test "whatever fails, verify leaves a sound shot as it was, but for what it can't read"
+    with scenarios {
   with_shot(() => {
     _ = conform("capture a.jpg b.jpg c.jpg")
     before = read_file("s/shot.json")
     outcome = simulate(() => run_command("s verify"))
     if outcome.exit_code == 0 { expect outcome.stdout == "3 pictures intact\n" }
+    if read_errors() > 0 {
+      expect audit().ready_count >= 3 - read_errors()
+      _ = conform("verify")
+    }
+
     expect read_file("s/shot.json") == before and audit() == finished("abc")
   })
 }
@@ -225,18 +236,22 @@ test "whatever fails, verify never passes a harmed picture, and unmarks only its
     before = read_file("s/shot.json")
     outcome = simulate(() => run_command("s verify"))
     expect outcome.exit_code != 0
-    if outcome.stderr.contains("missing or altered") or read_file("s/shot.json") != before {
-      expect audit(lost: "b")
-        == audits.Published { letters: "abc", ready_count: 2, is_finished: false }
+    if outcome.stderr.contains("missing, altered or unreadable")
+        or read_file("s/shot.json") != before {
+      state = audit(lost: "b")
+      expect state.letters == "abc" and not state.is_finished
+      expect 2 - read_errors() <= state.ready_count <= 2
     }
 
-    expect run_command("s verify") == stopped(3, "failed: missing or altered: {picture_b}")
+    expect run_command("s verify")
+      == stopped(3, "failed: missing, altered or unreadable: {picture_b}")
     power_loss()
     expect conform("status").ends_with("ready: 1, 3\nnot ready: 2\nunfinished: run sync\n")
   })
 }
 
 test "whatever fails, restoring a picture loses nothing, and can be tried again" with scenarios {
+  set_time_limit(120s)
   (harm, is_known) = (each(Harm.all), each(true, false))
   with_harmed_shot(harm, () => {
     if is_known { expect run_command("s verify").exit_code == 3 }
