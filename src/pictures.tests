@@ -285,6 +285,27 @@ test "a run doesn't trust a picture that a killed restore left unsynced" with sc
   })
 }
 
+// Copies picture b back from a backup, as `cp` does, with no sync.
+fn put_b_back() {
+  main_host().run_function(() => {
+    {
+      picture: Path = "s/pictures/000002-3e23e8160039594a.jpg"
+      io.open_to_write(picture, durable: false).write_at(0, "b")
+    } catch _ {
+      panic("can't write it")
+    }
+  })
+}
+
+test "a picture that's put back by hand outlasts a power cut once it's marked" with scenarios {
+  with_harmed_shot(:removed, () => {
+    put_b_back()
+    _ = conform("sync")
+    power_loss()
+    expect audit() == finished("abc")
+  })
+}
+
 const more_operations_than_status = 40
 
 test "status works while a picture is being restored" with scenarios {
