@@ -106,6 +106,15 @@ pub fn take_stock(folder: io.Folder, edit shot: Shot) -> Stock {
   stock
 }
 
+// Each picture that has a new stamp in `now` has had its file synced.
+pub spec fn are_synced(was: Shot, now: Shot) -> Bool {
+  every at, picture in now.pictures {
+    picture.checked is none
+      or picture.checked == was.pictures.get(at)?.checked
+      or io.Folder.sync(_, path_of(now, PictureId(at + 1))) returned _
+  }
+}
+
 fn is_intact(folder: io.Folder, path: Str, digest: Str) -> Bool {
   claim if succeeds {
     result == any io.Folder.read(_, from, _) returned contents {

@@ -70,6 +70,10 @@ pub fn Job.sync(self) {
 
 // Reads every picture again, and publishes what can still be trusted. Returns how many there are.
 pub fn verify(path: Path) -> Int {
+  claim before manifest.save(_, now) {
+    last manifest.load returned was and pictures.are_synced(was.shot, now.shot)
+  }
+
   claim if succeeds {
     last manifest.load returned saved
       and result == saved.shot.pictures.size
@@ -99,6 +103,9 @@ spec fn is_unmarked(frame: Int) -> Bool {
 
 fn conform(folder: io.Folder, take shot: Shot, is_deferred: Bool) {
   claim before manifest.save(_, now) { rules.is_same_edit(old shot, now.shot) }
+
+  // Whoever wrote a picture's file, it's synced before it gets a new stamp and can be marked.
+  claim before manifest.save(_, now) { pictures.are_synced(old shot, now.shot) }
 
   // No link is touched until the new edit's marks have replaced the old ones.
   claim before Playback.prepare(_, _) { publish returned _ }
