@@ -85,13 +85,17 @@ pub fn take_stock(folder: io.Folder, edit shot: Shot) -> Stock {
     }
   }
 
-  // No other picture has a stamp, which a later run would trust.
+  // Those pictures have a stamp, and no others do, since a later run would trust it.
   claim if succeeds {
-    every at, picture in shot.pictures { picture.checked is none or result.has(PictureId(at + 1)) }
+    every at, picture in shot.pictures {
+      (picture.checked is not none) == result.has(PictureId(at + 1))
+    }
   }
 
   var stock = Stock {}
   for at, id in shot.picture_ids() {
+    invariant every found in stock.ids { Int(found) <= at }
+
     path = path_of(shot, id)
     edit picture = shot.pictures[at]
     checked = picture.checked.take()
@@ -101,6 +105,20 @@ pub fn take_stock(folder: io.Folder, edit shot: Shot) -> Stock {
     picture.checked = stamp
     stock.by_inode[(file.device, file.inode)] = id
     stock.ids.add(id)
+  }
+
+  stock
+}
+
+// Like `take_stock`, for a run that goes on to mark frames. A file that looks new may have been
+// copied in by hand, and a power cut would empty it unless it's synced.
+pub fn take_synced_stock(folder: io.Folder, edit shot: Shot) -> Stock {
+  claim if succeeds { are_synced(old shot, shot) }
+
+  earlier = shot.pictures.map(picture => picture.checked)
+  stock = take_stock(folder, edit shot)
+  for at, id in shot.picture_ids() {
+    if stock.has(id) and shot.pictures[at].checked != earlier[at] { folder.sync(path_of(shot, id)) }
   }
 
   stock

@@ -90,7 +90,7 @@ pub fn verify(path: Path) -> Int {
   _lock = folder.lock()
   var shot = manifest.load(folder).shot
   for edit picture in shot.pictures { picture.checked = none }
-  stock = pictures.take_stock(folder, edit shot)
+  stock = pictures.take_synced_stock(folder, edit shot)
   publish(folder, shot, playback.survey(folder, shot, stock))
   stock.check_has(shot, shot.picture_ids())
   shot.pictures.size
@@ -121,7 +121,7 @@ fn conform(folder: io.Folder, take shot: Shot, is_deferred: Bool) {
     last manifest.save(_, saved) returned _ and saved.finished
   }
 
-  stock = pictures.take_stock(folder, edit shot)
+  stock = pictures.take_synced_stock(folder, edit shot)
   var shown = playback.survey(folder, shot, stock)
 
   // This saves the edit, and takes the mark off each frame that's about to be touched.
