@@ -1,7 +1,7 @@
 // Updates that are killed, lose power, meet a failing disk or run at the same time.
 import tasks
 import server/scenarios {
-  check_concurrent, power_loss, read_file, run_command, start_command, write_file,
+  check_concurrent, main_host, power_loss, read_file, run_command, start_command, write_file,
 }
 import ./audits { audit, finished, read_shot }
 import ./studio { contents_of, kill_at, names_in, with_camera, with_shot }
@@ -144,6 +144,24 @@ test "a shot isn't lost with a folder that a killed init left unsynced" with sce
     expect run_command("{shot} capture a.jpg").exit_code == 0
     power_loss()
     expect run_command("{shot} verify").stdout == "1 picture intact\n"
+  })
+}
+
+// Like `mkdir -p`, it syncs nothing.
+fn make_by_hand(folder: Path) {
+  main_host().run_function(() => {
+    io.make_folders(folder, durable: false) catch _ { panic("can't make it") }
+  })
+}
+
+test "a shot isn't lost with the folders that were made for it by hand" with scenarios {
+  made: Path = each("film", "film/act", "film/act/scene", "film/act/scene/s")
+  with_camera(() => {
+    make_by_hand(made)
+    expect run_command("film/act/scene/s init").exit_code == 0
+    expect run_command("film/act/scene/s capture a.jpg").exit_code == 0
+    power_loss()
+    expect run_command("film/act/scene/s verify").stdout == "1 picture intact\n"
   })
 }
 
