@@ -4,6 +4,7 @@ import file_changes
 import file_details
 import io
 import printf
+import unix
 import ./command_line { Options }
 import ./commands
 import ./edits
@@ -34,6 +35,7 @@ claim never uses files except [
   io.Folder.lock,
   io.Folder.make_folders,
   io.Folder.sync,
+  unix.FileControl.sync_filesystem,
   file_details.make_hard_link_in,
   file_changes.remove_temps,
 

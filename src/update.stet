@@ -2,6 +2,7 @@
 import cli
 import file_changes
 import io
+import unix { FileControl }
 import ./edits { PictureId }
 import ./manifest
 import ./pictures
@@ -37,7 +38,19 @@ pub fn create(path: Path, file_type: FileType) {
     if folder.exists(name) { fail Occupied { path: folder.name_of(name) } }
   }
 
+  sync_disk(folder)
   publish(folder, Shot { file_type }, Playback.new())
+}
+
+// The folders above a new shot may be new too, and a power cut that took one would take the shot.
+// They're outside the tool's limits, so it can't sync them one by one.
+fn sync_disk(folder: io.Folder) {
+  match FileControl.sync_filesystem(folder.handle) {
+    :done => {}
+    :failed(:invalid) => {}  // This kind of disk can't be synced whole.
+    :failed(reason) => fail folder.error("", reason)
+    :timed_out | :canceled | :malformed => fail folder.error("", :other)
+  }
 }
 
 // Makes an edit. `revise` is given the ids of the pictures in `sources`, and if it fails, nothing
