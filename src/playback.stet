@@ -14,7 +14,7 @@ pub const folder_name = "playback"
 // while it's replaced. It's outside the playback folder, where a kill would leave it as an extra.
 const staged_link = ".next-frame"
 
-pub data TooManyLinks { picture: Text }
+pub data TooManyLinks { id: PictureId, picture: Text }
 
 pub TooManyLinks is Shown {
   fn text(self) -> Text {
@@ -113,7 +113,7 @@ pub fn Playback.link(edit self, folder: io.Folder, shot: Shot, frame: Int) {
   picture = pictures.path_of(shot, id)
   file_details.make_hard_link_in(folder, picture, staged_link) catch e {
     // Both names are valid, so :invalid stands for EMLINK.
-    if e.reason is :invalid { fail TooManyLinks { picture } }
+    if e.reason is :invalid { fail TooManyLinks { id, picture } }
     fail e
   }
 

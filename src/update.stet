@@ -170,6 +170,13 @@ fn relink(folder: io.Folder, shot: Shot, stock: pictures.Stock, edit shown: Play
     last manifest.save(_, saved) returned _ and saved.finished
   }
 
+  // It only gives up on a picture's links if the edit needs every one that it has.
+  claim if fails playback.TooManyLinks(full) {
+    every at, id in shown.links {
+      id != full.id or plan.matches(shot.timeline.frames, shown.links, at)
+    }
+  }
+
   frames = shot.timeline.frames
   stale = plan.stale(frames, shown.links).filter(frame => stock.has(frames[frame - 1]))
   leftovers = plan.leftovers(frames, shown.links)
