@@ -31,6 +31,7 @@
   updated. Capturing the same bytes again restores it, and so does a later run that can read it.
 - A shot that's copied without its hard links gets new ones, and its old frames go to strays/.
 - A picture can't fill more frames than the disk allows links to one file (about 65,000 on ext4).
-  Such an edit is saved, and stays unfinished until it's shortened.
+  Such an edit is saved, and stays unfinished until it's shortened. Near that limit, a wrong frame
+  may be missing for a while before it's linked again.
 - `init` syncs the whole disk once, where the disk allows that, so it may wait for other programs.
 - pictures/ and playback/ have to be real folders on one disk, and not symbolic links.

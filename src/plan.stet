@@ -75,6 +75,19 @@ pub fn leftovers(frames: [PictureId], links: Links) -> List<Int> {
   links.keys().filter(frame => frame > frames.size).sorted().reversed()
 }
 
+// The frames that are links to this picture, and shouldn't be.
+pub fn misplaced(frames: [PictureId], links: Links, picture: PictureId) -> List<Int> {
+  claim every frame in result {
+    links.get(frame) == picture and not matches(frames, links, frame)
+  }
+
+  claim every frame, id in links {
+    id != picture or matches(frames, links, frame) or result.has(frame)
+  }
+
+  links.keys().filter(frame => links.get(frame) == picture and frames.get(frame - 1) != picture)
+}
+
 pub fn is_finished(frames: [PictureId], links: Links) -> Bool {
   claim result == is_complete(frames, links)
 

@@ -18,6 +18,11 @@ test compare {
   "", "a"          => "ready [] link [] remove [1]"
 }
 
+test "a picture is misplaced only where the edit doesn't put it" {
+  (a, b) = (PictureId(1), PictureId(2))
+  expect misplaced([a, b, a], Map.of_pairs([(1, a), (2, a), (3, b), (4, a)]), a) == [2, 4]
+}
+
 test "when holds shift, only their edges are linked again" {
   expect compare("xaaaabbbb", "aaaabbbb") == "ready [2-4, 6-8] link [1, 5, 9] remove []"
 }

@@ -25,6 +25,7 @@ pub TooManyLinks is Shown {
 // `foreign` has the path of everything that isn't a numbered link to a picture in stock.
 pub type Playback { pub readonly links: Links, pub readonly foreign: List<Text> }
   claim every path in @foreign { path.starts_with("playback/") }
+  claim every frame, _ in @links { frame >= 1 }
 
 pub fn Playback.new() -> Playback { Playback { links: Map(), foreign: [] } }
 
@@ -96,6 +97,10 @@ pub fn Playback.link(edit self, folder: io.Folder, shot: Shot, frame: Int) {
         pictures.path_of(shot, shot.timeline.frames[frame - 1]),
         from,
       ) returned _
+  }
+
+  claim before io.Folder.rename(_, from, to, _, _) {
+    from == staged_link and to.starts_with("playback/")
   }
 
   claim if succeeds {

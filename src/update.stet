@@ -159,13 +159,15 @@ fn relink(folder: io.Folder, shot: Shot, stock: pictures.Stock, edit shown: Play
   }
 
   claim before Playback.unlink(_, _, _, touched) {
-    touched > shot.timeline.frames.size and (old shown.links).has(touched)
+    (old shown.links).has(touched)
+      and not plan.matches(shot.timeline.frames, old shown.links, touched)
   }
 
   // Any other file is set aside before a link can take its name.
   claim before Playback.link(_, _, _, _) { Playback.prepare returned _ }
 
   claim before Playback.link(_, _, _, touched) { is_unmarked(touched) }
+  claim before Playback.unlink(_, _, _, touched) { is_unmarked(touched) }
   claim if succeeds and shot.timeline.frames.all(id => stock.has(id)) {
     last manifest.save(_, saved) returned _ and saved.finished
   }
@@ -186,15 +188,7 @@ fn relink(folder: io.Folder, shot: Shot, stock: pictures.Stock, edit shown: Play
   }
 
   shown.prepare(folder)
-  for done, frame in leftovers {
-    invariant shown.foreign.is_empty()
-    invariant every at: Int {
-      shown.links.get(at)
-        == if leftovers[..done].has(at) { none } else { (old shown.links).get(at) }
-    }
-
-    shown.unlink(folder, shot, frame)
-  }
+  unlink_each(folder, shot, edit shown, leftovers)
 
   batch_size = max(min_batch_size, frames.size.ceil_div(max_batches))
   for done, frame in stale {
@@ -205,18 +199,47 @@ fn relink(folder: io.Folder, shot: Shot, stock: pictures.Stock, edit shown: Play
         == (plan.matches(frames, old shown.links, at) or stale[..done].has(at))
     }
 
-    invariant every later in done..stale.size { is_unmarked(stale[later]) }
+    invariant every at, _ in shown.links {
+      (old shown.links).has(at) or plan.matches(frames, shown.links, at)
+    }
+
+    invariant every at in 1..frames.size + 1 {
+      plan.matches(frames, shown.links, at) or is_unmarked(at)
+    }
 
     if done > 0 and done % batch_size == 0 {
       publish(folder, shot, shown)
       Console.print("linked {done} of {stale.size}")
     }
 
-    shown.link(folder, shot, frame)
+    // The frames that a picture is leaving may be using up its links. None of them is marked.
+    shown.link(folder, shot, frame) catch playback.TooManyLinks(full) {
+      unlink_each(folder, shot, edit shown, plan.misplaced(frames, shown.links, full.id))
+      shown.link(folder, shot, frame)
+    }
   }
 
   publish(folder, shot, shown)
   Console.print("linked {stale.size}, removed {leftovers.size}")
+}
+
+fn unlink_each(folder: io.Folder, shot: Shot, edit shown: Playback, frames: [Int]) {
+  claim before Playback.unlink(_, _, _, touched) { frames.has(touched) }
+  claim shown.foreign == old shown.foreign
+  claim if succeeds {
+    every at: Int {
+      shown.links.get(at) == if frames.has(at) { none } else { (old shown.links).get(at) }
+    }
+  }
+
+  for done, frame in frames {
+    invariant shown.foreign == old shown.foreign
+    invariant every at: Int {
+      shown.links.get(at) == if frames[..done].has(at) { none } else { (old shown.links).get(at) }
+    }
+
+    shown.unlink(folder, shot, frame)
+  }
 }
 
 // The pictures and links are synced first, even those that were found right, since a killed run may

@@ -78,6 +78,25 @@ test "a power cut between or within batches leaves true marks" with scenarios {
   })
 }
 
+test "an update that's killed while it frees a picture's links leaves true marks" with scenarios {
+  operation = each(1..=more_operations_than_an_edit)
+  with_shot(() => {
+    _ = studio.conform("capture a.jpg b.jpg --on 3")
+
+    // Frame 2 finds b at the disk's limit. Frame 4 is to keep its link to b, and 5 and 6 aren't.
+    FileControl.link_in.answer_next(:failed(:invalid))
+    if kill_at(operation, "move 1-2 5") {
+      expect operation < more_operations_than_an_edit
+    } else {
+      expect audit() == finished("abbbaa")
+    }
+
+    _ = audit()
+    power_loss()
+    _ = audit()
+  })
+}
+
 test "whatever fails, a stray file isn't lost" with scenarios {
   with_shot(() => {
     _ = studio.conform("capture a.jpg")
