@@ -11,6 +11,7 @@ import ./edits
 import ./manifest
 import ./pictures
 import ./playback
+import ./strays
 import ./timeline { Refusal }
 import ./update
 
@@ -22,9 +23,15 @@ claim never uses update.publish except [commands.run]
 // Nothing touches a frame outside the claims on `conform`.
 claim never uses io.Folder.rename except [playback.Playback.link]
 claim never uses io.Folder.remove except [playback.Playback.unlink, playback.Playback.prepare]
+claim never uses file_details.make_hard_link_in except [playback.Playback.link]
+claim never uses io.Folder.rename_new except [strays.set_aside]
+claim never uses strays.set_aside except [playback.Playback.prepare, pictures.keep]
 claim never uses playback.Playback.link except [update.conform]
 claim never uses playback.Playback.unlink except [update.conform]
 claim never uses playback.Playback.prepare except [update.conform]
+
+// Only `init` takes the playback folder for empty without listing it.
+claim never uses playback.Playback.new except [playback.survey, update.create]
 
 // These are the only ways to change a file. The first group can't alter or lose one, apart from the
 // hidden draft of a save that was killed. Each of the second group has a rule below.

@@ -201,6 +201,11 @@ pub fn keep(folder: io.Folder, shot: Shot, sources: [cli.File], ids: [PictureId]
     }
   }
 
+  // It sets aside no frame.
+  claim before strays.set_aside(_, paths) {
+    paths is [path] and any id in ids { path == path_of(shot, id) }
+  }
+
   for at, id in ids {
     path = path_of(shot, id)
     digest = shot.picture(id).sha256

@@ -99,6 +99,7 @@ pub fn Playback.link(edit self, folder: io.Folder, shot: Shot, frame: Int) {
       ) returned _
   }
 
+  claim before file_details.make_hard_link_in(_, _, at) { at == staged_link }
   claim before io.Folder.rename(_, from, to, _, _) {
     from == staged_link and to.starts_with("playback/")
   }

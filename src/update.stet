@@ -87,6 +87,9 @@ pub fn verify(path: Path) -> Int {
     last manifest.load returned was and pictures.are_synced(was.shot, now.shot)
   }
 
+  // A picture is only reported lost once its marks have been withdrawn.
+  claim if fails pictures.Lost(_) { manifest.save returned _ }
+
   claim if succeeds {
     last manifest.load returned saved
       and result == saved.shot.pictures.size
