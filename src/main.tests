@@ -43,6 +43,7 @@ test "a damaged shot.json is reported and left as it is" with scenarios {
       saved.replace(`"frames":[1]`, `"frames":[2]`),
       saved.replace(`"pins":[]`, `"pins":[{"frame":2,"dialogue":"oh"}]`),
       saved.replace(`"jpg"`, `"../x"`),
+      saved.replace(`"revision":1`, `"revision":72057594037927936`),
     )
     write_file("s/shot.json", damaged)
     outcome = run_command("s capture b.jpg")
