@@ -52,6 +52,28 @@ test "a damaged shot.json is reported and left as it is" with scenarios {
   })
 }
 
+test "no number in shot.json makes a command crash" with scenarios {
+  field =
+    each(`"first":`, `"last":`, `"revision":`, `"frame":`, `"frames":[`, `"size":`, `"inode":`)
+  number = each(Int.min_value(), -1, 0, 3, 999_999, 1_000_000, 1 << 56, Int.max_value())
+  command = each("status", "sheet", "pictures", "verify", "sync", "hold 2 1", "unpin 1")
+  with_shot(() => {
+    _ = conform("capture a.jpg --on 2")
+    _ = conform("pin 1 oh")
+    (before, after) = (read_file("s/shot.json") else "").cut_text(field)
+    rest = after else panic("it has no such field")
+    damaged = "{before}{field}{number}{rest[rest.skip(0, ascii_set("0123456789"))..]}"
+    write_file("s/shot.json", damaged)
+    outcome = run_command("s {command}")
+    if outcome.exit_code == 1 {
+      expect outcome.stderr.contains("pinned")
+    } else if outcome.exit_code != 0 {
+      expect outcome.exit_code == 3 and outcome.stderr.contains("s/shot.json is damaged")
+      expect read_file("s/shot.json") == damaged
+    }
+  })
+}
+
 test "the playback folder follows a capture, at once or when it's asked to" with scenarios {
   with_shot(() => {
     expect conform("capture a.jpg b.jpg --on 2")
