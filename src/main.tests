@@ -65,9 +65,7 @@ test "no number in shot.json makes a command crash" with scenarios {
     damaged = "{before}{field}{number}{rest[rest.skip(0, ascii_set("0123456789"))..]}"
     write_file("s/shot.json", damaged)
     outcome = run_command("s {command}")
-    if outcome.exit_code == 1 {
-      expect outcome.stderr.contains("pinned")
-    } else if outcome.exit_code != 0 {
+    if outcome.exit_code != 0 {
       expect outcome.exit_code == 3 and outcome.stderr.contains("s/shot.json is damaged")
       expect read_file("s/shot.json") == damaged
     }

@@ -66,7 +66,11 @@ pub fn Job.change<E>(
   var shot = manifest.load(folder).shot
   ids = shot.register(sources.map(source => pictures.identify(source, shot.file_type)))
   revise(edit shot.timeline, ids)
-  shot.revision += 1
+  shot.revision = Size.of(shot.revision + 1) else fail manifest.Damaged {
+    path: folder.name_of(manifest.file_name),
+    reason: "its revision is too high",
+  }
+
   shot.last_edit = description
 
   folder.make_folders(pictures.folder_name)
