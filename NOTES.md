@@ -7,6 +7,14 @@
   picture? Here it has, and the edit is refused.
 - How does the playback software want its files named? Here they're 000001.jpg and up. Six digits
   keep them in order by name, so an edit that would pass frame 999,999 is refused.
+- May other programs write in playback/ while an update runs? Here they mustn't, since it's listed
+  just once. A file that's saved under the name of a frame that's yet to be linked is replaced, and
+  any other is left in a sequence that shot.json calls finished, until the next `sync`. Listing it
+  again before each batch would narrow that gap but not close it, and would slow long shots.
+- Should every update read every picture? Here only `verify` does, so a picture that's changed in
+  place and keeps its size and time, or that becomes unreadable, stays ready until then.
+- Should every capture sync the whole disk? Here only `init` does, since it can take seconds. So if
+  you copy or move a shot, run the system's `sync`, or a power cut may take its folder away.
 
 ## Rules that must always hold
 1. A picture that I captured is never altered or lost, even once no frame uses it.
@@ -26,7 +34,7 @@
 - Pinning and unpinning count as edits. A frame has at most one pin.
 - A command that changes a shot waits for one that's running. `status`, `sheet` and `pictures` don't.
 - shot.json learns of changes made by hand at the next edit, `sync` or `verify`. `status` sees them
-  at once.
+  at once, apart from those that only `verify` finds.
 - The frames of a missing, altered or unreadable picture aren't ready, and the rest are still
   updated. Capturing the same bytes again restores it, and so does a later run that can read it.
 - A shot that's copied without its hard links gets new ones, and its old frames go to strays/.
