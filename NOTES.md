@@ -1,20 +1,7 @@
 # Notes
 
 ## Open questions
-- May a pinned frame be reshot? Here it may: it gets a new picture but doesn't move, so it still
-  meets its dialogue. Cutting it is refused.
-- Has a pinned frame moved if it slides along a hold, so that its old number still shows the same
-  picture? Here it has, and the edit is refused.
-- How does the playback software want its files named? Here they're 000001.jpg and up. Six digits
-  keep them in order by name, so an edit that would pass frame 999,999 is refused.
-- May other programs write in playback/ while an update runs? Here they mustn't, since it's listed
-  just once. A file that's saved under the name of a frame that's yet to be linked is replaced, and
-  any other is left in a sequence that shot.json calls finished, until the next `sync`. Listing it
-  again before each batch would narrow that gap but not close it, and would slow long shots.
-- Should every update read every picture? Here only `verify` does, so a picture that's changed in
-  place and keeps its size and time, or that becomes unreadable, stays ready until then.
-- Should every capture sync the whole disk? Here only `init` does, since it can take seconds. So if
-  you copy or move a shot, run the system's `sync`, or a power cut may take its folder away.
+None.
 
 ## Rules that must always hold
 1. A picture that I captured is never altered or lost, even once no frame uses it.
@@ -25,6 +12,11 @@
 5. An update touches only the frames that are wrong, and after a kill it goes straight to my newest
    edit.
 6. An edit is saved whole or not at all, and two at once don't undo each other.
+7. Every saved edit stays in the history with the same frames and pins, and the last line is my
+   current edit, whenever the tool is killed or the power fails.
+8. Undo gives back exactly the frames and pins from before an edit, and redo exactly those from
+   after it.
+9. Going back never moves a pinned frame.
 
 ## Other rules
 - Files with the same bytes are one picture. The file that was captured is left where it is.
@@ -32,9 +24,32 @@
   extension or an empty file is refused. The contents aren't decoded.
 - A refused edit captures none of its pictures. A killed one may leave some in pictures/, unlisted.
 - Pinning and unpinning count as edits. A frame has at most one pin.
-- A command that changes a shot waits for one that's running. `status`, `sheet` and `pictures` don't.
+- A pinned frame may be reshot, but not cut. It has moved if it slides along a hold, even though its
+  old number still shows the same picture.
+- Six digits keep the playback files in order by name, so an edit that would pass frame 999,999 is
+  refused.
+- `undo` takes back the newest edit that still stands, frames and pins alike, and never an undo or a
+  redo as such. `redo` makes the most recently undone edit stand again. Any other saved edit leaves
+  nothing to redo, even one that changes no frame. A refused edit, `sync` and `verify` don't count.
+- `restore N` brings back the frames of any edit in the history, and keeps today's pins. It's
+  refused, naming the lowest such pin, if a pinned frame had another number then or wasn't there.
+- A frame stays the same frame when it's shifted, moved, reshot or brought back. Those that
+  `capture`, `insert` and `hold` add are new.
+- `undo`, `redo` and `restore` are edits, and each takes the next number. Pictures keep their
+  numbers, and stay listed when their capture is undone.
+- An edit's number that's negative, or isn't a number, is a wrong command line.
+- The history of a shot from before there were histories starts with the edit that it has then,
+  which can be restored but not undone.
+- A history that doesn't fit the shot is damage, and like other damage it stops every command.
+- After 2,000 captures of one picture, the history takes under 2 MB, a capture takes at most twice
+  as long as it did with no history, and an undo takes under a second. A hundred one-frame edits of
+  a 100,000-frame shot add under 1 MB.
+- A command that changes a shot waits for one that's running. `status`, `sheet`, `history` and
+  `pictures` don't.
 - shot.json learns of changes made by hand at the next edit, `sync` or `verify`. `status` sees them
   at once, apart from those that only `verify` finds.
+- Only `verify` reads every picture, so one that's changed in place and keeps its size and time, or
+  that becomes unreadable, stays ready until then.
 - The frames of a missing, altered or unreadable picture aren't ready, and the rest are still
   updated. Capturing the same bytes again restores it, and so does a later run that can read it.
 - A shot that's copied without its hard links gets new ones, and its old frames go to strays/.
@@ -42,4 +57,6 @@
   Such an edit is saved, and stays unfinished until it's shortened. Near that limit, a wrong frame
   may be missing for a while before it's linked again.
 - `init` syncs the whole disk once, where the disk allows that, so it may wait for other programs.
+  No other command does. So if you copy or move a shot, run the system's `sync`, or a power cut may
+  take its folder away.
 - pictures/ and playback/ have to be real folders on one disk, and not symbolic links.
