@@ -13,8 +13,9 @@ pub type Edit =
   | cut(span: Span)
   | move(span: Span, to: FrameNumber)
 
-// A frame of the edited sequence. `was` is its number before the edit, or none if it's new.
-pub data Slot { picture: PictureId, was: Int? = none }
+// Tells one frame from another, wherever it's moved and whichever picture it shows. It's the nth
+// frame, counting from 0, that an edit added.
+pub data FrameId { added_by: Size, nth: Size }
 
 pub type Misfit = no_such_frame(frame: Int, length: Int) | too_long
 
@@ -117,66 +118,124 @@ spec fn has_new_frames(before: [PictureId], change: Edit, after: [PictureId]) ->
   }
 }
 
-pub fn rearrange(frames: [PictureId], change: Edit) -> List<Slot> {
-  claim succeeds == fits(change, frames.size)
-  claim if succeeds { is_outcome(frames, change, result.map(slot => slot.picture)) }
+// Makes an edit in place, so that its cost depends on the frames that it shifts.
+pub fn apply(edit frames: List<PictureId>, change: Edit) {
+  claim succeeds == fits(change, (old frames).size)
+  claim if succeeds { is_outcome(old frames, change, frames) }
+  claim if fails { frames == old frames }
 
-  // Each old frame that isn't cut is at its destination, and nowhere else.
+  _ = new_length(change, frames.size)
+  added: List<PictureId> = match change {
+    :insert(_, pictures, exposures, _) =>
+      List.filled_by(pictures.size * exposures, n => pictures[n / exposures])
+    :hold(frame, extra, _) => List.filled(extra, frames[frame - 1])
+    :reshoot(_, _) | :cut(_) | :move(_, _) => []
+  }
+
+  rearrange(edit frames, change, added)
+  if change is :reshoot(span, picture) { frames[span.first - 1..span.last].fill(picture) }
+}
+
+// Does to the frames' ids what `apply` does to their pictures. `number` is this edit's.
+pub fn follow(edit ids: List<FrameId>, change: Edit, number: Size) {
+  claim succeeds == fits(change, (old ids).size)
+
+  // Each old frame that isn't cut is at its destination.
   claim if succeeds {
-    every frame in 1..frames.size + 1 {
+    every frame in 1..(old ids).size + 1 {
       if destination(change, frame) is some(to) {
-        1 <= to <= result.size and result[to - 1].was == frame
+        1 <= to <= ids.size and ids[to - 1] == (old ids)[frame - 1]
       }
     }
   }
 
+  // Any other frame is new.
   claim if succeeds {
-    every at, slot in result {
-      if slot.was is some(frame) { destination(change, frame) == at + 1 }
+    every at, id in ids {
+      id.added_by == number or any frame in 1..(old ids).size + 1 {
+        destination(change, frame) == at + 1 and id == (old ids)[frame - 1]
+      }
     }
   }
 
-  slots = List.filled_by(frames.size, at => Slot { picture: frames[at], was: at + 1 })
+  _ = new_length(change, ids.size)
+  rearrange(edit ids, change, new_ids(number, added_count(change)))
+}
+
+pub fn new_ids(added_by: Size, count: Size) -> List<FrameId> {
+  List.filled_by(count, nth => FrameId { added_by, nth })
+}
+
+// How many frames an edit leaves. It fails if the edit doesn't fit.
+pub fn new_length(change: Edit, length: Size) -> Size {
+  claim succeeds == fits(change, length)
+  claim if succeeds { result == length_after(change, length) }
+
   match change {
     :insert(at, pictures, exposures, cut) => {
-      if at != frames.size + 1 { check_frame(at, frames.size) }
+      if at != length + 1 { check_frame(at, length) }
       if pictures.size > max_frames / exposures { fail Misfit.too_long }
-      added = List.filled_by(pictures.size * exposures, n => pictures[n / exposures])
-      splice(slots, at - 1, added, cut)
+      spliced_length(length, added_count(change), cut)
     }
     :hold(frame, extra, cut) => {
-      check_frame(frame, frames.size)
-      splice(slots, frame, List.filled(extra, frames[frame - 1]), cut)
+      check_frame(frame, length)
+      spliced_length(length, extra, cut)
     }
-    :reshoot(span, picture) => {
-      check_frame(span.last, frames.size)
-      slots.map(slot => if slot.was_in(span) { Slot { ..slot, picture } } else { slot })
+    :reshoot(span, _) => {
+      check_frame(span.last, length)
+      length
     }
-    :cut(span) => splice(slots, 0, [], span)
+    :cut(span) => spliced_length(length, 0, span)
     :move(span, to) => {
-      check_frame(span.last, frames.size)
-      check_frame(to + span.length() - 1, frames.size)
-      others = slots[..span.first - 1] + slots[span.last..]
-      others[..to - 1] + slots[span.first - 1..span.last] + others[to - 1..]
+      check_frame(span.last, length)
+      check_frame(to + span.length() - 1, length)
+      length
     }
   }
+}
+
+fn spliced_length(length: Size, added: Size, cut: Span?) -> Size {
+  if cut is some(span) { check_frame(span.last, length) }
+  total = length + added - (cut?.length() else 0)
+  if total > max_frames { fail Misfit.too_long }
+  total
 }
 
 pub fn check_frame(frame: Int, length: Int) {
   if not (1 <= frame <= length) { fail Misfit.no_such_frame(frame, length) }
 }
 
-// Puts new frames behind the first `after` slots, and takes out the old frames in `cut`.
-fn splice(slots: [Slot], after: Int, added: [PictureId], cut: Span?) -> List<Slot> {
-  require 0 <= after <= slots.size
-
-  if cut is some(span) { check_frame(span.last, slots.size) }
-  (start, end) = if cut is some(span) { (span.first - 1, Int(span.last)) } else { (0, 0) }
-  kept = slots[..start] + slots[end..]
-  if kept.size + added.size > max_frames { fail Misfit.too_long }
-
-  at = if after <= end { min(after, start) } else { after - (end - start) }
-  kept[..at] + added.map(picture => Slot { picture }) + kept[at..]
+fn added_count(change: Edit) -> Size {
+  match change {
+    :insert(_, pictures, exposures, _) => pictures.size * exposures
+    :hold(_, extra, _) => extra
+    :reshoot(_, _) | :cut(_) | :move(_, _) => 0
+  }
 }
 
-fn Slot.was_in(self, span: Span) -> Bool { @was is some(frame) and span.has(frame) }
+// `row` has an item for each frame, and `added` has one for each frame that the edit adds.
+fn rearrange<T>(edit row: List<T>, change: Edit, take added: List<T>) {
+  proved require fits(change, row.size)
+
+  match change {
+    :insert(at, _, _, cut) => splice(edit row, at - 1, added, cut)
+    :hold(frame, _, cut) => splice(edit row, frame, added, cut)
+    :reshoot(_, _) => {}
+    :cut(span) => splice(edit row, 0, [], span)
+    :move(span, to) => if to < span.first {
+      row[to - 1..span.last].rotate_right(span.length())
+    } else {
+      row[span.first - 1..to - 1 + span.length()].rotate_left(span.length())
+    }
+  }
+}
+
+// Puts new items behind the first `after`, and takes out the old ones in `cut`.
+fn splice<T>(edit row: List<T>, after: Int, take added: List<T>, cut: Span?) {
+  require 0 <= after <= row.size
+
+  (start, end) = if cut is some(span) { (span.first - 1, Int(span.last)) } else { (0, 0) }
+  row.remove_range(start, end)
+  at = if after <= end { min(after, start) } else { after - (end - start) }
+  row.replace_range(at, at, added)
+}

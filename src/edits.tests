@@ -6,7 +6,9 @@ fn ids(letters: Str) -> List<PictureId> { letters.bytes.map(letter => PictureId(
 fn span(text: Str) -> Span { spans.parse(text) else panic("not a span") }
 
 fn edited(letters: Str, change: Edit) -> Text {
-  rearrange(ids(letters), change).map(slot => "{Char(u8(Int(slot.picture)))}").join("")
+  var frames = ids(letters)
+  apply(edit frames, change)
+  frames.map(picture => "{Char(u8(Int(picture)))}").join("")
 }
 
 test edited {
@@ -24,7 +26,9 @@ test edited {
 }
 
 test "a hold's extra frames are new, and come after the frame that's held" {
-  expect rearrange(ids("ab"), :hold(1, 1, none)).map(slot => slot.was) == [1, none, 2]
+  var frames = new_ids(0, 2)
+  follow(edit frames, :hold(1, 1, none), 7)
+  expect frames.map(id => (id.added_by, id.nth)) == [(0, 0), (7, 0), (0, 1)]
 }
 
 test "an edit can't name a frame past the end" {
@@ -41,7 +45,7 @@ test "an edit can't name a frame past the end" {
 }
 
 test "the last six-digit frame is allowed, and no more" {
-  expect rearrange(ids("a"), :hold(1, 999_998, none)).size == 999_999
-  expect rearrange(ids("a"), :hold(1, 999_999, none)) fails Misfit.too_long
-  expect rearrange([], :insert(1, ids("ab"), 500_000, none)) fails Misfit.too_long
+  expect edited("a", :hold(1, 999_998, none)).size == 999_999
+  expect edited("a", :hold(1, 999_999, none)) fails Misfit.too_long
+  expect edited("", :insert(1, ids("ab"), 500_000, none)) fails Misfit.too_long
 }

@@ -1,6 +1,6 @@
 // The current edit: which picture fills each frame, and which frames are pinned to dialogue.
 import json { Json }
-import ./edits { Edit, PictureId, destination }
+import ./edits { Edit, FrameId, PictureId, destination }
 import ./spans { FrameNumber }
 
 pub data Pin { frame: FrameNumber, dialogue: Text }
@@ -55,16 +55,22 @@ pub fn Timeline.apply(edit self, change: Edit) {
 
   claim if fails { @frames == old @frames }
 
-  slots = edits.rearrange(@frames, change)
+  before = edits.new_ids(0, @frames.size)
+  var after = copy before
+  edits.follow(edit after, change, 1)
+  check_pins(@pins, before, after)
+  edits.apply(edit @frames, change)
+}
 
-  // This follows the frame and not its picture, which a hold may repeat on both sides of a pin.
-  for pin in @pins {
-    if pin.frame <= slots.size and slots[pin.frame - 1].was == pin.frame { continue }
-    at = slots.find_where(slot => slot.was == pin.frame) else fail Refusal.cuts_pin(pin)
+// Fails unless each pinned frame is where it was. This follows the frame and not its picture, which
+// a hold may repeat on both sides of a pin.
+pub fn check_pins(pins: [Pin], before: [FrameId], after: [FrameId]) {
+  for pin in pins {
+    id = before[pin.frame - 1]
+    if after.get(pin.frame - 1) == id { continue }
+    at = after.find(id) else fail Refusal.cuts_pin(pin)
     fail Refusal.moves_pin(pin, at + 1)
   }
-
-  @frames = slots.map(slot => slot.picture)
 }
 
 pub fn Timeline.pin(edit self, frame: FrameNumber, dialogue: Str) {
