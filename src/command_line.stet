@@ -25,6 +25,7 @@ pub type Command =
   | sync  // bring the playback folder up to the current edit
   | status  // say which frames can be trusted
   | sheet  // list which picture fills each frame, and the pins
+  | history  // list every saved edit
   | pictures  // list every picture that has been captured
   | verify  // read every picture, and check that it is as it was captured
 

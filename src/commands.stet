@@ -1,13 +1,14 @@
 // What each command does.
 import io
 import ./command_line { Command }
-import ./edits
+import ./edits { Edit }
+import ./history { Entry, History }
 import ./manifest
 import ./pictures
 import ./report
 import ./rules
 import ./shots { Shot }
-import ./timeline { Refusal }
+import ./timeline { Pin, Refusal }
 import ./update { Job }
 
 pub fn run(path: Path, command: Command, is_deferred: Bool) {
@@ -77,32 +78,43 @@ pub fn run(path: Path, command: Command, is_deferred: Bool) {
   job = Job { path, is_deferred }
   match command {
     :init(options) => update.create(path, options.file_type)
-    :capture(files, options) => job.change("capture", files, (edit timeline, ids) => {
-      timeline.apply(:insert(timeline.frames.size + 1, ids, options.on, none))
+    :capture(files, options) => job.change(files, (shot, ids) => {
+      edit_entry("capture", :insert(shot.timeline.frames.size + 1, ids, options.on, none))
     })
-    :insert(frame, files, options) => job.change("insert {frame}", files, (edit timeline, ids) => {
-      timeline.apply(:insert(frame, ids, options.on, options.cut?.span))
+    :insert(frame, files, options) => job.change(files, (_, ids) => {
+      edit_entry("insert {frame}", :insert(frame, ids, options.on, options.cut?.span))
     })
-    :reshoot(frames, file) => job.change("reshoot {frames}", [file], (edit timeline, ids) => {
-      timeline.apply(:reshoot(frames.span, ids[0]))
+    :reshoot(frames, file) =>
+      job.change([file], (_, ids) => edit_entry("reshoot {frames}", :reshoot(frames.span, ids[0])))
+    :hold(frame, extra, options) => job.change([], (_, _) => {
+      edit_entry("hold {frame} {extra}", :hold(frame, extra, options.cut?.span))
     })
-    :hold(frame, extra, options) => job.change("hold {frame} {extra}", [], (edit timeline, _) => {
-      timeline.apply(:hold(frame, extra, options.cut?.span))
+    :cut(frames) => job.change([], (_, _) => edit_entry("cut {frames}", :cut(frames.span)))
+    :move(frames, to) =>
+      job.change([], (_, _) => edit_entry("move {frames} {to}", :move(frames.span, to)))
+    :pin(frame, dialogue) => job.change([], (_, _) => {
+      Entry { description: "pin {frame}", action: :pin(Pin { frame, dialogue }) }
     })
-    :cut(frames) =>
-      job.change("cut {frames}", [], (edit timeline, _) => { timeline.apply(:cut(frames.span)) })
-    :move(frames, to) => job.change("move {frames} {to}", [], (edit timeline, _) => {
-      timeline.apply(:move(frames.span, to))
-    })
-    :pin(frame, dialogue) =>
-      job.change("pin {frame}", [], (edit timeline, _) => timeline.pin(frame, dialogue))
-    :unpin(frame) => job.change("unpin {frame}", [], (edit timeline, _) => timeline.unpin(frame))
+    :unpin(frame) =>
+      job.change([], (_, _) => Entry { description: "unpin {frame}", action: :unpin(frame) })
     :sync => job.sync()
     :status => print(report.status(manifest.load_confirmed(io.Folder.open_to_read(path))))
     :sheet => print(report.sheet(manifest.load(io.Folder.open_to_read(path)).shot))
+    :history => look_back(path, past => report.history(past))
     :pictures => print(report.catalog(manifest.load(io.Folder.open_to_read(path)).shot))
     :verify => Console.print("{update.verify(path).with_noun("picture", "pictures")} intact")
   }
+}
+
+fn edit_entry(description: Str, change: Edit) -> Entry {
+  Entry { description, action: :change(change) }
+}
+
+// Prints a report on the shot's history.
+fn look_back(path: Path, describe: fn(History) -> List<Text> fails history.Damage) {
+  folder = io.Folder.open_to_read(path)
+  past = manifest.load(folder).shot.past()
+  print(describe(past) catch history.Damage(e) { fail manifest.damaged(folder, e.reason) })
 }
 
 fn print(lines: [Text]) {

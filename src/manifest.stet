@@ -26,6 +26,10 @@ pub Damaged is Shown {
   fn text(self) -> Text { "{@path} is damaged: {@reason}" }
 }
 
+pub fn damaged(folder: io.Folder, reason: Str) -> Damaged {
+  Damaged { path: folder.name_of(file_name), reason }
+}
+
 pub fn load(folder: io.Folder) -> Manifest {
   // It repairs nothing, so the rules on what's saved compare with what the file really said.
   claim if succeeds {
@@ -35,15 +39,15 @@ pub fn load(folder: io.Folder) -> Manifest {
       and result == saved
   }
 
-  path = folder.name_of(file_name)
   contents = folder.read(file_name)
-  saved = json.decode_saved<Manifest>(contents) catch e { fail Damaged { path, reason: "{e}" } }
+  saved = json.decode_saved<Manifest>(contents) catch e { fail damaged(folder, "{e}") }
   frames = saved.shot.timeline.frames
-  if frames.size > max_frames { fail Damaged { path, reason: "it has too many frames" } }
+  if frames.size > max_frames { fail damaged(folder, "it has too many frames") }
   if not frames.all(id => 1 <= Int(id) <= saved.shot.pictures.size) {
-    fail Damaged { path, reason: "a frame's picture isn't listed" }
+    fail damaged(folder, "a frame's picture isn't listed")
   }
 
+  saved.shot.check_history() catch e { fail damaged(folder, e.reason) }
   saved
 }
 

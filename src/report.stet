@@ -1,14 +1,27 @@
 // The text that the commands print.
 import printf
 import ./edits { PictureId }
+import ./history { History }
 import ./manifest { Manifest }
 import ./pictures
 import ./shots { Shot }
 import ./spans { Span }
 
 pub fn headline(shot: Shot) -> Text {
-  length = shot.timeline.frames.size.with_noun("frame", "frames")
-  "edit {shot.revision} ({printf.replace_control_chars(shot.last_edit)}): {length}"
+  headline_of(shot.revision, shot.last_edit, shot.timeline.frames.size)
+}
+
+fn headline_of(revision: Int, description: Str, length: Int) -> Text {
+  frames = length.with_noun("frame", "frames")
+  "edit {revision} ({printf.replace_control_chars(description)}): {frames}"
+}
+
+pub fn history(past: History) -> List<Text> {
+  lengths = past.lengths()
+  List.filled_by(lengths.size, at => {
+    revision = past.origin.revision + at
+    headline_of(revision, past.description(revision), lengths[at])
+  })
 }
 
 pub fn status(state: Manifest) -> List<Text> {

@@ -5,7 +5,9 @@ import ./edits { Edit, PictureId }
 import ./shots { Shot }
 import ./timeline { Pin, Timeline }
 
-pub spec fn only_reads(command: Command) -> Bool { command is :status | :sheet | :pictures }
+pub spec fn only_reads(command: Command) -> Bool {
+  command is :status | :sheet | :history | :pictures
+}
 
 // Each listed picture keeps its number and its digest, and so its file's name.
 pub spec fn keeps_pictures(was: Shot, now: Shot) -> Bool {
@@ -53,7 +55,7 @@ pub spec fn obeys(was: Timeline, command: Command, ids: [PictureId], now: Timeli
       and now.pins.size == was.pins.size + 1
     :unpin(frame) => now.frames == was.frames
       and every pin in now.pins { pin.frame != frame and was.pins.has(pin) }
-    :init(_) | :sync | :verify | :status | :sheet | :pictures => false
+    :init(_) | :sync | :verify | :status | :sheet | :history | :pictures => false
   }
 }
 

@@ -1,6 +1,7 @@
 // What the tool knows about one shot.
 import system { FileTime }
 import ./edits { PictureId }
+import ./history { Entry, History, Origin }
 import ./timeline { Timeline }
 
 // The extension of every picture and playback file.
@@ -28,6 +29,35 @@ pub data Shot {
   last_edit: Text = "init",
   timeline: Timeline = Timeline.new(),
   pictures: List<Picture> = [],
+  history: History? = none,  // none if it has just the current edit, as in a new shot or an old one
+}
+
+pub fn Shot.past(self) -> History {
+  @history
+    else History(Origin { revision: @revision, description: @last_edit, timeline: @timeline })
+}
+
+// Fails unless the history leads to the current edit.
+pub fn Shot.check_history(self) {
+  past = @history else return
+  if past.latest() != @revision or past.description(@revision) != @last_edit {
+    fail history.Damage { reason: "its history doesn't end with its edit" }
+  }
+}
+
+// Makes an edit, and adds it to the history.
+pub fn Shot.perform(edit self, entry: Entry) {
+  var past = @past()
+  past.record(entry)
+  match entry.action {
+    :change(change) => @timeline.apply(change)
+    :pin(pin) => @timeline.pin(pin.frame, pin.dialogue)
+    :unpin(frame) => @timeline.unpin(frame)
+  }
+
+  @revision = past.latest()
+  @last_edit = entry.description
+  @history = past
 }
 
 pub fn Shot.picture(self, id: PictureId) -> read Picture { @pictures[Int(id) - 1] }

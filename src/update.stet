@@ -4,6 +4,7 @@ import file_changes
 import io
 import unix { FileControl }
 import ./edits { PictureId }
+import ./history { Entry }
 import ./manifest
 import ./pictures
 import ./plan
@@ -11,7 +12,6 @@ import ./playback { Playback }
 import ./report
 import ./rules
 import ./shots { FileType, Shot }
-import ./timeline { Timeline }
 
 // Each publication syncs the disk and rewrites shot.json, so a long shot gets larger batches.
 const min_batch_size = 48
@@ -53,25 +53,16 @@ fn sync_disk(folder: io.Folder) {
   }
 }
 
-// Makes an edit. `revise` is given the ids of the pictures in `sources`, and if it fails, nothing
-// has changed.
-pub fn Job.change<E>(
-  self,
-  description: Str,
-  sources: [cli.File],
-  revise: fn(edit Timeline, [PictureId]) fails E,
-) {
+// Makes the edit that `choose` returns, which is given the ids of the pictures in `sources`. If the
+// edit is refused, nothing has changed.
+pub fn Job.change<E>(self, sources: [cli.File], choose: fn(Shot, [PictureId]) -> Entry fails E) {
   folder = io.Folder.open_to_edit(@path)
   _lock = folder.lock()
   var shot = manifest.load(folder).shot
   ids = shot.register(sources.map(source => pictures.identify(source, shot.file_type)))
-  revise(edit shot.timeline, ids)
-  shot.revision = Size.of(shot.revision + 1) else fail manifest.Damaged {
-    path: folder.name_of(manifest.file_name),
-    reason: "its revision is too high",
+  shot.perform(choose(shot, ids)) catch history.Damage(e) {
+    fail manifest.damaged(folder, e.reason)
   }
-
-  shot.last_edit = description
 
   folder.make_folders(pictures.folder_name)
   _ = file_changes.remove_temps("{@path}/{pictures.folder_name}")
