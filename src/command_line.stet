@@ -24,7 +24,7 @@ pub type Command =
   | unpin(frame: FrameNumber)  // let it move again
   | sync  // bring the playback folder up to the current edit
   | status  // say which frames can be trusted
-  | sheet  // list which picture fills each frame, and the pins
+  | sheet(SheetOptions)  // list which picture fills each frame, and the pins
   | history  // list every saved edit
   | pictures  // list every picture that has been captured
   | verify  // read every picture, and check that it is as it was captured
@@ -51,6 +51,12 @@ pub data HoldOptions {
 }
 
 pub HoldOptions is cli.Cli { cut as "--cut FRAMES" }
+
+pub data SheetOptions {
+  at: Size?,  // show the sheet as it was just after edit N
+}
+
+pub SheetOptions is cli.Cli { at as "--at N" }
 
 pub type Files = List<cli.File> where it.size > 0
 

@@ -2,7 +2,7 @@
 import io
 import ./command_line { Command }
 import ./edits { Edit }
-import ./history { Entry, History }
+import ./history { Entry }
 import ./manifest
 import ./pictures
 import ./report
@@ -99,8 +99,13 @@ pub fn run(path: Path, command: Command, is_deferred: Bool) {
       job.change([], (_, _) => Entry { description: "unpin {frame}", action: :unpin(frame) })
     :sync => job.sync()
     :status => print(report.status(manifest.load_confirmed(io.Folder.open_to_read(path))))
-    :sheet => print(report.sheet(manifest.load(io.Folder.open_to_read(path)).shot))
-    :history => look_back(path, past => report.history(past))
+    :sheet(options) => look_back(path, shot => {
+      revision = options.at else return report.sheet(shot.timeline)
+      past = shot.past()
+      past.check_has(revision)
+      report.sheet(past.timeline_at(revision))
+    })
+    :history => look_back(path, shot => report.history(shot.past()))
     :pictures => print(report.catalog(manifest.load(io.Folder.open_to_read(path)).shot))
     :verify => Console.print("{update.verify(path).with_noun("picture", "pictures")} intact")
   }
@@ -110,11 +115,11 @@ fn edit_entry(description: Str, change: Edit) -> Entry {
   Entry { description, action: :change(change) }
 }
 
-// Prints a report on the shot's history.
-fn look_back(path: Path, describe: fn(History) -> List<Text> fails history.Damage) {
+// Prints a report that may replay the shot's history.
+fn look_back(path: Path, describe: fn(Shot) -> List<Text> fails history.Absent | history.Damage) {
   folder = io.Folder.open_to_read(path)
-  past = manifest.load(folder).shot.past()
-  print(describe(past) catch history.Damage(e) { fail manifest.damaged(folder, e.reason) })
+  shot = manifest.load(folder).shot
+  print(describe(shot) catch history.Damage(e) { fail manifest.damaged(folder, e.reason) })
 }
 
 fn print(lines: [Text]) {

@@ -23,11 +23,72 @@ test "history prints the headline of each saved edit, oldest first" with scenari
   })
 }
 
+test "sheet --at prints the sheet as it was just after each edit" with scenarios {
+  with_shot(() => {
+    commands = [
+      "capture a.jpg b.jpg --on 3",
+      "pin 2 Oh!",
+      "reshoot 2 c.jpg",
+      "move 3 6",
+      "unpin 2",
+      "cut 1",
+    ]
+
+    var sheets: List<Text> = [conform("sheet")]
+    for command in commands {
+      _ = conform(command)
+      sheets.push(conform("sheet"))
+    }
+
+    before = read_file("s/shot.json")
+    for revision, sheet in sheets { expect conform("sheet --at {revision}") == sheet }
+    expect sheets[2].contains("2: Oh!")
+    expect run_command("s sheet --at 7") == stopped(1, "refused: there's no edit 7")
+    expect read_file("s/shot.json") == before
+  })
+}
+
+test "a history that doesn't fit the shot is damage, and is left as it is" with scenarios {
+  (sound, damaged) = each(
+    (`"frames":[1,2,3]`, `"frames":[1,3,2]`),
+    (`"frames":[1,2,3]`, `"frames":[1,2]`),
+    (`"pins":[{"frame":1,"dialogue":"oh"}]`, `"pins":[]`),
+    (`"revision":5`, `"revision":4`),
+    (`"revision":5`, `"revision":6`),
+    (`"revision":0`, `"revision":1`),
+    (`"last_edit":"cut 4"`, `"last_edit":"cut 3"`),
+    (`"insert":[1,[1,2,2]`, `"insert":[1,[1,2,9]`),
+    (`"insert":[1,[1,2,2]`, `"insert":[2,[1,2,2]`),
+    (`"pin":{"frame":1`, `"pin":{"frame":2`),
+  )
+  command = each("status", "history", "sheet --at 1", "sync", "hold 2 1")
+  with_shot(() => {
+    for step in ["capture a.jpg b.jpg b.jpg", "reshoot 3 c.jpg", "pin 1 oh", "hold 3 1", "cut 4"] {
+      _ = conform(step)
+    }
+
+    expect_damage(command, sound, damaged)
+  })
+}
+
+fn expect_damage(command: Str, sound: Str, damaged: Str) {
+  saved = read_file("s/shot.json") else panic("it's missing")
+  expect saved.contains(sound)
+  write_file("s/shot.json", saved.replace(sound, damaged))
+  outcome = run_command("s {command}")
+  expect (outcome.exit_code, outcome.stdout) == (3, "")
+  expect outcome.stderr.contains("s/shot.json is damaged") and outcome.stderr.contains("history")
+  expect read_file("s/shot.json") == saved.replace(sound, damaged)
+}
+
 test "an old shot's history starts with the edit that it has" with scenarios {
   with_old_shot(() => {
     expect conform("history") == "edit 1 (capture): 6 frames\n"
     _ = conform("hold 1 1")
     expect conform("history") == "edit 1 (capture): 6 frames\nedit 2 (hold 1 1): 7 frames\n"
+    expect conform("sheet --at 1").lines()[1..]
+      == ["1-2            1", "3-4            2", "5-6            3"]
+    expect run_command("s sheet --at 0") == stopped(1, "refused: there's no edit 0")
   })
 }
 

@@ -8,6 +8,7 @@ import unix
 import ./command_line { Options }
 import ./commands
 import ./edits
+import ./history
 import ./manifest
 import ./pictures
 import ./playback
@@ -91,6 +92,7 @@ pub fn main() -> u8 {
       update.Occupied(reason) => stop(:refused, "{reason}")
       Refusal(reason) => stop(:refused, "{reason}")
       edits.Misfit(reason) => stop(:refused, "{reason}")
+      history.Absent(reason) => stop(:refused, "{reason}")
       pictures.Unusable(reason) => stop(:refused, "{reason}")
       manifest.Damaged(reason) => stop(:failed, "{reason}")
       pictures.Lost(reason) => stop(:failed, "{reason}")

@@ -6,6 +6,7 @@ import ./manifest { Manifest }
 import ./pictures
 import ./shots { Shot }
 import ./spans { Span }
+import ./timeline { Timeline }
 
 pub fn headline(shot: Shot) -> Text {
   headline_of(shot.revision, shot.last_edit, shot.timeline.frames.size)
@@ -33,9 +34,9 @@ pub fn status(state: Manifest) -> List<Text> {
 }
 
 // An exposure sheet, with a row for each run of one picture. A pinned frame starts a new row.
-pub fn sheet(shot: Shot) -> List<Text> {
-  frames = shot.timeline.frames
-  dialogue = Map.of(shot.timeline.pins, pin => (Int(pin.frame), pin.dialogue))
+pub fn sheet(version: Timeline) -> List<Text> {
+  frames = version.frames
+  dialogue = Map.of(version.pins, pin => (Int(pin.frame), pin.dialogue))
   var lines: List<Text> = [row("frames", "picture", "dialogue")], first = 1
   for at, id in frames {
     last = at + 1

@@ -6,7 +6,7 @@ import ./shots { Shot }
 import ./timeline { Pin, Timeline }
 
 pub spec fn only_reads(command: Command) -> Bool {
-  command is :status | :sheet | :history | :pictures
+  command is :status | :sheet(_) | :history | :pictures
 }
 
 // Each listed picture keeps its number and its digest, and so its file's name.
@@ -55,7 +55,7 @@ pub spec fn obeys(was: Timeline, command: Command, ids: [PictureId], now: Timeli
       and now.pins.size == was.pins.size + 1
     :unpin(frame) => now.frames == was.frames
       and every pin in now.pins { pin.frame != frame and was.pins.has(pin) }
-    :init(_) | :sync | :verify | :status | :sheet | :history | :pictures => false
+    :init(_) | :sync | :verify | :status | :sheet(_) | :history | :pictures => false
   }
 }
 

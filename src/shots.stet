@@ -40,7 +40,10 @@ pub fn Shot.past(self) -> History {
 // Fails unless the history leads to the current edit.
 pub fn Shot.check_history(self) {
   past = @history else return
-  if past.latest() != @revision or past.description(@revision) != @last_edit {
+  past.check(@pictures.size)
+  if past.latest() != @revision
+      or past.description(@revision) != @last_edit
+      or past.timeline_at(@revision) != @timeline {
     fail history.Damage { reason: "its history doesn't end with its edit" }
   }
 }

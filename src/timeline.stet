@@ -32,6 +32,11 @@ pub fn Pin.describe(self) -> Text { "frame {@frame} is pinned to \"{@dialogue}\"
 
 pub fn Timeline.new() -> Timeline { Timeline {} }
 
+// It's none if a pin is on a frame that isn't there.
+pub fn Timeline.of(take pins: List<Pin>, take frames: List<PictureId>) -> Timeline? {
+  if pins.all(pin => pin.frame <= frames.size) { Timeline { pins, frames } } else { none }
+}
+
 pub fn Timeline.apply(edit self, change: Edit) {
   // An edit that would move or cut a pinned frame is refused, and a pin refuses no other.
   claim if succeeds {
@@ -85,11 +90,7 @@ pub fn Timeline.pin(edit self, frame: FrameNumber, dialogue: Str) {
   claim @frames == old @frames
 
   edits.check_frame(frame, @frames.size)
-  if @pins.first_where(pin => pin.frame == frame) is some(taken) {
-    fail Refusal.already_pinned(taken)
-  }
-
-  @pins.insert(@pins.count(pin => pin.frame < frame), Pin { frame, dialogue })
+  add_pin(edit @pins, Pin { frame, dialogue })
 }
 
 pub fn Timeline.unpin(edit self, frame: FrameNumber) {
@@ -100,6 +101,18 @@ pub fn Timeline.unpin(edit self, frame: FrameNumber) {
   claim if fails { @pins == old @pins }
   claim @frames == old @frames
 
-  if not @pins.any(pin => pin.frame == frame) { fail Refusal.not_pinned(frame) }
-  @pins.retain(pin => pin.frame != frame)
+  remove_pin(edit @pins, frame)
+}
+
+pub fn add_pin(edit pins: List<Pin>, added: Pin) {
+  if pins.first_where(pin => pin.frame == added.frame) is some(taken) {
+    fail Refusal.already_pinned(taken)
+  }
+
+  pins.insert(pins.count(pin => pin.frame < added.frame), added)
+}
+
+pub fn remove_pin(edit pins: List<Pin>, frame: FrameNumber) {
+  if not pins.any(pin => pin.frame == frame) { fail Refusal.not_pinned(frame) }
+  pins.retain(pin => pin.frame != frame)
 }
