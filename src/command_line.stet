@@ -22,6 +22,8 @@ pub type Command =
   | move(frames: Frames, to: FrameNumber)  // move frames, so that they start at frame TO
   | pin(frame: FrameNumber, dialogue: Text)  // refuse any edit that would move a frame
   | unpin(frame: FrameNumber)  // let it move again
+  | undo  // take back the newest edit that still stands
+  | redo  // make the edit that was undone last stand again
   | sync  // bring the playback folder up to the current edit
   | status  // say which frames can be trusted
   | sheet(SheetOptions)  // list which picture fills each frame, and the pins

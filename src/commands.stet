@@ -97,6 +97,14 @@ pub fn run(path: Path, command: Command, is_deferred: Bool) {
     })
     :unpin(frame) =>
       job.change([], (_, _) => Entry { description: "unpin {frame}", action: :unpin(frame) })
+    :undo => job.change([], (shot, _) => {
+      target = shot.past().next_undo()
+      Entry { description: "undo {target}", action: :undo(target) }
+    })
+    :redo => job.change([], (shot, _) => {
+      target = shot.past().next_redo()
+      Entry { description: "redo {target}", action: :redo(target) }
+    })
     :sync => job.sync()
     :status => print(report.status(manifest.load_confirmed(io.Folder.open_to_read(path))))
     :sheet(options) => look_back(path, shot => {

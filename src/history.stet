@@ -1,11 +1,12 @@
 // Every saved edit of a shot. An entry holds what was asked for and not its outcome, so it's small
 // however long the shot is, and an earlier version is found by making its edits again.
 import json { Json }
-import ./edits { Edit, PictureId }
+import ./edits { Edit, FrameId, PictureId }
 import ./spans { FrameNumber, max_frames }
 import ./timeline { Pin, Timeline }
 
-pub type Action = change(Edit) | pin(Pin) | unpin(FrameNumber)
+// An undo or a redo holds the revision of the edit that it acts on.
+pub type Action = change(Edit) | pin(Pin) | unpin(FrameNumber) | undo(Size) | redo(Size)
 
 pub data Entry { description: Text, action: Action }
 
@@ -15,18 +16,31 @@ pub data Origin { revision: Size, description: Text, timeline: Timeline }
 // Each entry has the next revision.
 pub type History { pub readonly origin: Origin, pub readonly entries: List<Entry> = [] }
   claim @origin.revision + @entries.size <= 1 << 56
+  claim every at, entry in @entries {
+    entry.action.looks_back(@origin.revision, @origin.revision + at)
+  }
 
 pub History is Json
+
+// It names no edit but those from `first` to `last`, and doesn't take back the first.
+fn Action.looks_back(self, first: Int, last: Int) -> Bool {
+  match self {
+    :undo(revision) | :redo(revision) => first < revision <= last
+    :change(_) | :pin(_) | :unpin(_) => true
+  }
+}
 
 // The history can't be this shot's.
 pub data Damage { reason: Text }
 
-pub type Absent = no_such_edit(Size)
+pub type Absent = no_such_edit(Size) | nothing_to_undo | nothing_to_redo
 
 pub Absent is Shown {
   fn text(self) -> Text {
     match self {
       :no_such_edit(revision) => "there's no edit {revision}"
+      :nothing_to_undo => "there's nothing to undo"
+      :nothing_to_redo => "there's nothing to redo"
     }
   }
 }
@@ -46,8 +60,43 @@ pub fn History.description(self, revision: Size) -> Str {
 }
 
 pub fn History.record(edit self, take entry: Entry) {
+  require entry.action.looks_back(@origin.revision, @latest())
+
   if Size.of(@latest() + 1) is none { fail Damage { reason: "its revision is too high" } }
   @entries.push(entry)
+}
+
+// The newest edit that still stands.
+pub fn History.next_undo(self) -> Size {
+  @stacks().standing.last() else fail Absent.nothing_to_undo
+}
+
+// The edit that was undone most recently.
+pub fn History.next_redo(self) -> Size { @stacks().undone.last() else fail Absent.nothing_to_redo }
+
+// The edits that can be undone, and those that can be redone. The next of each is last.
+data Stacks { standing: List<Size>, undone: List<Size> }
+
+fn History.stacks(self) -> Stacks {
+  var standing = List<Size>(), undone = List<Size>()
+  for revision in @origin.revision + 1..@latest() + 1 {
+    match @entry(revision).action {
+      :undo(target) => {
+        if standing.pop() != target { fail misfit(revision) }
+        undone.push(target)
+      }
+      :redo(target) => {
+        if undone.pop() != target { fail misfit(revision) }
+        standing.push(target)
+      }
+      :change(_) | :pin(_) | :unpin(_) => {
+        standing.push(revision)
+        undone.clear()
+      }
+    }
+  }
+
+  Stacks { standing, undone }
 }
 
 // The frames and pins just after an edit.
@@ -59,7 +108,7 @@ pub fn History.timeline_at(self, revision: Size) -> Timeline {
 
 fn History.frames_at(self, revision: Size) -> List<PictureId> {
   var frames = copy @origin.timeline.frames
-  for step in @origin.revision + 1..revision + 1 {
+  for step in reverse @lineage(revision) {
     if @entry(step).action is :change(change) {
       edits.apply(edit frames, change) catch _ { fail misfit(step) }
     }
@@ -70,24 +119,60 @@ fn History.frames_at(self, revision: Size) -> List<PictureId> {
 
 fn History.pins_at(self, revision: Size) -> List<Pin> {
   var pins = copy @origin.timeline.pins
-  for step in @origin.revision + 1..revision + 1 {
+  for step in reverse @lineage(revision) {
     match @entry(step).action {
       :pin(pin) => timeline.add_pin(edit pins, pin) catch _ { fail misfit(step) }
       :unpin(frame) => timeline.remove_pin(edit pins, frame) catch _ { fail misfit(step) }
-      :change(_) => {}
+      :change(_) | :undo(_) | :redo(_) => {}
     }
   }
 
   pins
 }
 
-// Fails unless each edit only names frames that were there, and pictures that are listed.
+// Which frame has each number. A frame gets the same id whenever its edit is made again.
+pub fn History.ids_at(self, revision: Size) -> List<FrameId> {
+  require @origin.revision <= revision <= @latest()
+
+  var ids = edits.new_ids(@origin.revision, @origin.timeline.frames.size)
+  for step in reverse @lineage(revision) {
+    if @entry(step).action is :change(change) {
+      edits.follow(edit ids, change, step) catch _ { fail misfit(step) }
+    }
+  }
+
+  ids
+}
+
+// The edits that lead from the origin to this one, newest first. It skips what was taken back.
+fn History.lineage(self, revision: Size) -> List<Size> {
+  var steps = List<Size>(), step = revision
+  while step > @origin.revision {
+    steps.push(step)
+    step = @basis(step)
+  }
+
+  steps
+}
+
+// The earlier edit whose outcome this one starts from.
+fn History.basis(self, revision: Size) -> Size {
+  match @entry(revision).action {
+    :undo(target) => target - 1
+    :redo(target) => target
+    :change(_) | :pin(_) | :unpin(_) => revision - 1
+  }
+}
+
+// Fails unless each edit only names frames that were there and pictures that are listed, and each
+// undo and redo acts on the edit that was next.
 pub fn History.check(self, picture_count: Size) {
   start = @origin.timeline.frames
   if start.size > max_frames or not are_listed(start, picture_count) {
     fail misfit(@origin.revision)
   }
 
+  _ = @stacks()
   lengths = @lengths()
   for at, entry in @entries {
     is_sound = match entry.action {
@@ -95,6 +180,7 @@ pub fn History.check(self, picture_count: Size) {
       :change(:reshoot(_, picture)) => are_listed([picture], picture_count)
       :change(:hold(_, _, _) | :cut(_) | :move(_, _)) => true
       :pin(Pin { frame, .. }) | :unpin(frame) => frame <= lengths[at]
+      :undo(_) | :redo(_) => true
     }
 
     if not is_sound { fail misfit(@origin.revision + at + 1) }
@@ -108,19 +194,20 @@ fn are_listed(pictures: [PictureId], picture_count: Size) -> Bool {
 // How many frames each edit left, starting with the origin.
 pub fn History.lengths(self) -> List<Size> {
   var lengths: List<Size> = [@origin.timeline.frames.size]
-  for at, entry in @entries {
-    length = lengths[at]
-    lengths.push(match entry.action {
-      :change(change) => edits.new_length(change, length) catch _ {
-        fail misfit(@origin.revision + at + 1)
+  for revision in @origin.revision + 1..@latest() + 1 {
+    length = lengths[@basis(revision) - @origin.revision]
+    lengths.push(
+      if @entry(revision).action is :change(change) {
+        edits.new_length(change, length) catch _ { fail misfit(revision) }
+      } else {
+        length
       }
-      :pin(_) | :unpin(_) => length
-    })
+    )
   }
 
   lengths
 }
 
-fn misfit(revision: Int) -> Damage {
+pub fn misfit(revision: Int) -> Damage {
   Damage { reason: "edit {revision} in its history doesn't fit" }
 }

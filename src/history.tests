@@ -1,6 +1,6 @@
 // Looking back, and going back, through the real main.
 import server/scenarios { read_file, run_command, write_file }
-import ./studio { conform, stopped, with_old_shot, with_shot }
+import ./studio { conform, contents_of, stopped, with_old_shot, with_shot }
 
 test "history prints the headline of each saved edit, oldest first" with scenarios {
   with_shot(() => {
@@ -48,6 +48,72 @@ test "sheet --at prints the sheet as it was just after each edit" with scenarios
   })
 }
 
+test "undo goes back as far as the empty shot, and redo comes forward again" with scenarios {
+  with_shot(() => {
+    for command in ["capture a.jpg b.jpg", "reshoot 1 c.jpg", "cut 2"] { _ = conform(command) }
+    for (command, headline, shown) in [
+      ("undo", "edit 4 (undo 3): 2 frames", "cb"),
+      ("undo", "edit 5 (undo 2): 2 frames", "ab"),
+      ("redo", "edit 6 (redo 2): 2 frames", "cb"),
+      ("undo", "edit 7 (undo 2): 2 frames", "ab"),
+      ("undo", "edit 8 (undo 1): 0 frames", ""),
+    ] {
+      expect conform(command).lines()[0] == headline
+      expect contents_of("s/playback") == shown
+    }
+
+    before = read_file("s/shot.json")
+    expect run_command("s undo") == stopped(1, "refused: there's nothing to undo")
+    expect read_file("s/shot.json") == before
+    expect conform("pictures").count("unused") == 3
+
+    for _ in 0..3 { _ = conform("redo") }
+    expect contents_of("s/playback") == "c"
+    expect run_command("s redo") == stopped(1, "refused: there's nothing to redo")
+  })
+}
+
+test "undoing a pin takes it off, and undoing an unpin puts it back" with scenarios {
+  with_shot(() => {
+    for command in ["capture a.jpg b.jpg", "pin 2 Oh!", "unpin 2", "undo"] { _ = conform(command) }
+    expect run_command("s cut 1")
+      == stopped(1, `refused: frame 2 is pinned to "Oh!", and this would move it to 1`)
+    _ = conform("undo")
+    _ = conform("cut 1")
+  })
+}
+
+test "only a saved edit leaves nothing to redo" with scenarios {
+  (command, can_redo) = each(
+    ("sync", true),
+    ("verify", true),
+    ("cut 9", true),
+    ("move 1 1", false),
+    ("pin 1 oh --defer", false),
+  )
+  with_shot(() => {
+    for step in ["capture a.jpg", "capture b.jpg", "undo"] { _ = conform(step) }
+    _ = run_command("s {command}")
+    expect run_command("s redo").exit_code == if can_redo { 0 } else { 1 }
+  })
+}
+
+test "an undo or a redo that names the wrong edit is damage" with scenarios {
+  (sound, damaged) = each((`"undo":2`, `"undo":1`), (`"redo":2`, `"redo":1`))
+  with_shot(() => {
+    for step in ["capture a.jpg", "move 1 1", "undo", "redo"] { _ = conform(step) }
+    expect_damage("undo", sound, damaged)
+  })
+}
+
+test "undo doesn't move a pinned frame, even if a damaged history says that an edit did"
+    with scenarios {
+  with_shot(() => {
+    for step in ["capture a.jpg --on 3", "pin 1 oh", "move 2 3"] { _ = conform(step) }
+    expect_damage("undo", `"move":[{"first":2,"last":2}`, `"move":[{"first":1,"last":1}`)
+  })
+}
+
 test "a history that doesn't fit the shot is damage, and is left as it is" with scenarios {
   (sound, damaged) = each(
     (`"frames":[1,2,3]`, `"frames":[1,3,2]`),
@@ -84,11 +150,14 @@ fn expect_damage(command: Str, sound: Str, damaged: Str) {
 test "an old shot's history starts with the edit that it has" with scenarios {
   with_old_shot(() => {
     expect conform("history") == "edit 1 (capture): 6 frames\n"
+    expect run_command("s undo") == stopped(1, "refused: there's nothing to undo")
     _ = conform("hold 1 1")
     expect conform("history") == "edit 1 (capture): 6 frames\nedit 2 (hold 1 1): 7 frames\n"
     expect conform("sheet --at 1").lines()[1..]
       == ["1-2            1", "3-4            2", "5-6            3"]
     expect run_command("s sheet --at 0") == stopped(1, "refused: there's no edit 0")
+    expect conform("undo").starts_with("edit 3 (undo 2): 6 frames\n")
+    expect run_command("s undo") == stopped(1, "refused: there's nothing to undo")
   })
 }
 

@@ -2,7 +2,7 @@
 import system { FileTime }
 import ./edits { PictureId }
 import ./history { Entry, History, Origin }
-import ./timeline { Timeline }
+import ./timeline { Refusal, Timeline }
 
 // The extension of every picture and playback file.
 pub type FileType = Text
@@ -56,11 +56,21 @@ pub fn Shot.perform(edit self, entry: Entry) {
     :change(change) => @timeline.apply(change)
     :pin(pin) => @timeline.pin(pin.frame, pin.dialogue)
     :unpin(frame) => @timeline.unpin(frame)
+    // Only a damaged history has an edit that moved a pinned frame.
+    :undo(target) | :redo(target) => {
+      @timeline = @go_back(past) catch Refusal(_) { fail history.misfit(target) }
+    }
   }
 
   @revision = past.latest()
   @last_edit = entry.description
   @history = past
+}
+
+// The outcome of the entry that has just been added to `past`, unless it moves a pinned frame.
+fn Shot.go_back(self, past: History) -> Timeline {
+  timeline.check_pins(@timeline.pins, past.ids_at(@revision), past.ids_at(past.latest()))
+  past.timeline_at(past.latest())
 }
 
 pub fn Shot.picture(self, id: PictureId) -> read Picture { @pictures[Int(id) - 1] }

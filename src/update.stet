@@ -55,7 +55,11 @@ fn sync_disk(folder: io.Folder) {
 
 // Makes the edit that `choose` returns, which is given the ids of the pictures in `sources`. If the
 // edit is refused, nothing has changed.
-pub fn Job.change<E>(self, sources: [cli.File], choose: fn(Shot, [PictureId]) -> Entry fails E) {
+pub fn Job.change(
+  self,
+  sources: [cli.File],
+  choose: fn(Shot, [PictureId]) -> Entry fails history.Absent | history.Damage,
+) {
   folder = io.Folder.open_to_edit(@path)
   _lock = folder.lock()
   var shot = manifest.load(folder).shot
