@@ -24,6 +24,7 @@ pub type Command =
   | unpin(frame: FrameNumber)  // let it move again
   | undo  // take back the newest edit that still stands
   | redo  // make the edit that was undone last stand again
+  | restore(revision: Size)  // bring back the frames of an earlier edit, and keep today's pins
   | sync  // bring the playback folder up to the current edit
   | status  // say which frames can be trusted
   | sheet(SheetOptions)  // list which picture fills each frame, and the pins

@@ -105,6 +105,10 @@ pub fn run(path: Path, command: Command, is_deferred: Bool) {
       target = shot.past().next_redo()
       Entry { description: "redo {target}", action: :redo(target) }
     })
+    :restore(target) => job.change([], (shot, _) => {
+      shot.past().check_has(target)
+      Entry { description: "restore {target}", action: :restore(target) }
+    })
     :sync => job.sync()
     :status => print(report.status(manifest.load_confirmed(io.Folder.open_to_read(path))))
     :sheet(options) => look_back(path, shot => {

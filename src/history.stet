@@ -5,8 +5,14 @@ import ./edits { Edit, FrameId, PictureId }
 import ./spans { FrameNumber, max_frames }
 import ./timeline { Pin, Timeline }
 
-// An undo or a redo holds the revision of the edit that it acts on.
-pub type Action = change(Edit) | pin(Pin) | unpin(FrameNumber) | undo(Size) | redo(Size)
+// The last three hold the revision of the edit that they act on.
+pub type Action =
+  | change(Edit)
+  | pin(Pin)
+  | unpin(FrameNumber)
+  | undo(Size)
+  | redo(Size)
+  | restore(Size)
 
 pub data Entry { description: Text, action: Action }
 
@@ -26,6 +32,7 @@ pub History is Json
 fn Action.looks_back(self, first: Int, last: Int) -> Bool {
   match self {
     :undo(revision) | :redo(revision) => first < revision <= last
+    :restore(revision) => first <= revision <= last
     :change(_) | :pin(_) | :unpin(_) => true
   }
 }
@@ -89,7 +96,7 @@ fn History.stacks(self) -> Stacks {
         if undone.pop() != target { fail misfit(revision) }
         standing.push(target)
       }
-      :change(_) | :pin(_) | :unpin(_) => {
+      :change(_) | :pin(_) | :unpin(_) | :restore(_) => {
         standing.push(revision)
         undone.clear()
       }
@@ -108,7 +115,7 @@ pub fn History.timeline_at(self, revision: Size) -> Timeline {
 
 fn History.frames_at(self, revision: Size) -> List<PictureId> {
   var frames = copy @origin.timeline.frames
-  for step in reverse @lineage(revision) {
+  for step in reverse @lineage(:frames, revision) {
     if @entry(step).action is :change(change) {
       edits.apply(edit frames, change) catch _ { fail misfit(step) }
     }
@@ -119,11 +126,11 @@ fn History.frames_at(self, revision: Size) -> List<PictureId> {
 
 fn History.pins_at(self, revision: Size) -> List<Pin> {
   var pins = copy @origin.timeline.pins
-  for step in reverse @lineage(revision) {
+  for step in reverse @lineage(:pins, revision) {
     match @entry(step).action {
       :pin(pin) => timeline.add_pin(edit pins, pin) catch _ { fail misfit(step) }
       :unpin(frame) => timeline.remove_pin(edit pins, frame) catch _ { fail misfit(step) }
-      :change(_) | :undo(_) | :redo(_) => {}
+      :change(_) | :undo(_) | :redo(_) | :restore(_) => {}
     }
   }
 
@@ -135,7 +142,7 @@ pub fn History.ids_at(self, revision: Size) -> List<FrameId> {
   require @origin.revision <= revision <= @latest()
 
   var ids = edits.new_ids(@origin.revision, @origin.timeline.frames.size)
-  for step in reverse @lineage(revision) {
+  for step in reverse @lineage(:frames, revision) {
     if @entry(step).action is :change(change) {
       edits.follow(edit ids, change, step) catch _ { fail misfit(step) }
     }
@@ -144,22 +151,26 @@ pub fn History.ids_at(self, revision: Size) -> List<FrameId> {
   ids
 }
 
+// A restore takes its frames from one edit, and its pins from another.
+type Part = frames | pins
+
 // The edits that lead from the origin to this one, newest first. It skips what was taken back.
-fn History.lineage(self, revision: Size) -> List<Size> {
+fn History.lineage(self, part: Part, revision: Size) -> List<Size> {
   var steps = List<Size>(), step = revision
   while step > @origin.revision {
     steps.push(step)
-    step = @basis(step)
+    step = @basis(part, step)
   }
 
   steps
 }
 
 // The earlier edit whose outcome this one starts from.
-fn History.basis(self, revision: Size) -> Size {
+fn History.basis(self, part: Part, revision: Size) -> Size {
   match @entry(revision).action {
     :undo(target) => target - 1
     :redo(target) => target
+    :restore(target) => if part == :frames { target } else { revision - 1 }
     :change(_) | :pin(_) | :unpin(_) => revision - 1
   }
 }
@@ -180,7 +191,7 @@ pub fn History.check(self, picture_count: Size) {
       :change(:reshoot(_, picture)) => are_listed([picture], picture_count)
       :change(:hold(_, _, _) | :cut(_) | :move(_, _)) => true
       :pin(Pin { frame, .. }) | :unpin(frame) => frame <= lengths[at]
-      :undo(_) | :redo(_) => true
+      :undo(_) | :redo(_) | :restore(_) => true
     }
 
     if not is_sound { fail misfit(@origin.revision + at + 1) }
@@ -195,7 +206,7 @@ fn are_listed(pictures: [PictureId], picture_count: Size) -> Bool {
 pub fn History.lengths(self) -> List<Size> {
   var lengths: List<Size> = [@origin.timeline.frames.size]
   for revision in @origin.revision + 1..@latest() + 1 {
-    length = lengths[@basis(revision) - @origin.revision]
+    length = lengths[@basis(:frames, revision) - @origin.revision]
     lengths.push(
       if @entry(revision).action is :change(change) {
         edits.new_length(change, length) catch _ { fail misfit(revision) }

@@ -88,6 +88,8 @@ test "only a saved edit leaves nothing to redo" with scenarios {
     ("sync", true),
     ("verify", true),
     ("cut 9", true),
+    ("restore 9", true),
+    ("restore 3", false),
     ("move 1 1", false),
     ("pin 1 oh --defer", false),
   )
@@ -95,6 +97,87 @@ test "only a saved edit leaves nothing to redo" with scenarios {
     for step in ["capture a.jpg", "capture b.jpg", "undo"] { _ = conform(step) }
     _ = run_command("s {command}")
     expect run_command("s redo").exit_code == if can_redo { 0 } else { 1 }
+  })
+}
+
+test "restore brings back any edit's frames, and leaves today's pins" with scenarios {
+  (revision, shown) = each((1, "ab"), (2, "ab"), (4, "cb"), (5, "cbd"), (6, "cb"), (8, "cbb"))
+  with_shot(() => {
+    for step in ["capture a.jpg b.jpg", "pin 2 old", "unpin 2", "reshoot 1 c.jpg"] {
+      _ = conform(step)
+    }
+
+    for step in ["capture d.jpg", "undo", "hold 2 1", "pin 1 new"] { _ = conform(step) }
+    expect conform("restore {revision}")
+      .starts_with("edit 9 (restore {revision}): {shown.size} frames\n")
+    expect contents_of("s/playback") == shown
+    expect conform("sheet").contains("1: new") and not conform("sheet").contains("old")
+
+    expect conform("undo").starts_with("edit 10 (undo 9): 3 frames\n")
+    expect contents_of("s/playback") == "cbb"
+    expect run_command("s restore 11") == stopped(1, "refused: there's no edit 11")
+  })
+}
+
+test "restore follows a pinned frame, and not its picture" with scenarios {
+  (steps, refusal) = each(
+    ("move 1 2,pin 1 oh", "would move it to 2"),
+    ("cut 1,pin 3 no,pin 1 oh", "would move it to 2"),
+    ("hold 1 1 --cut 1,pin 1 oh", "would cut it"),
+    ("insert 1 a.jpg --cut 1,pin 2 no,pin 1 oh", "would cut it"),
+    ("undo,capture a.jpg --on 4,pin 1 oh", "would cut it"),
+    ("move 1 2,move 1 2,pin 1 oh", none),
+    ("cut 1,undo,pin 1 oh", none),
+    ("undo,redo,pin 1 oh", none),
+    ("restore 0,restore 1,pin 1 oh", none),
+    ("pin 1 oh,reshoot 1 b.jpg", none),
+  )
+  with_shot(() => {
+    _ = conform("capture a.jpg --on 4")
+    for step in steps.split(',') { _ = conform(step) }
+    before = read_file("s/shot.json")
+    if refusal is some(words) {
+      expect run_command("s restore 1")
+        == stopped(1, "refused: frame 1 is pinned to \"oh\", and this {words}")
+      expect read_file("s/shot.json") == before
+    } else {
+      _ = conform("restore 1")
+      expect contents_of("s/playback") == "aaaa"
+    }
+  })
+}
+
+test "going back to a lost picture saves the edit, and says that it's unfinished" with scenarios {
+  with_shot(() => {
+    for step in ["capture a.jpg b.jpg", "cut 2"] { _ = conform(step) }
+    scenarios.remove_file("s/pictures/000002-3e23e8160039594a.jpg")
+    outcome = run_command("s {each("undo", "restore 1")}")
+    expect outcome.exit_code == 4 and outcome.stderr.contains("The edit is saved")
+    expect conform("status").ends_with("ready: 1\nnot ready: 2\nunfinished: run sync\n")
+  })
+}
+
+test "the ticket's example" with scenarios {
+  with_old_shot(() => {
+    expect conform("cut 3-4") == "edit 2 (cut 3-4): 4 frames\nlinked 4, removed 0\n"
+    expect conform("pin 3 Oh!") == "edit 3 (pin 3): 4 frames\nlinked 0, removed 0\n"
+    expect run_command("s restore 1")
+      == stopped(1, `refused: frame 3 is pinned to "Oh!", and this would move it to 5`)
+    expect conform("undo") == "edit 4 (undo 3): 4 frames\nlinked 0, removed 0\n"
+    expect conform("restore 1") == "edit 5 (restore 1): 6 frames\nlinked 4, removed 0\n"
+    expect conform("undo --defer") == "edit 6 (undo 5): 4 frames\n"
+    expect conform("redo") == "edit 7 (redo 5): 6 frames\nlinked 0, removed 0\n"
+    expect conform("history").lines() == [
+      "edit 1 (capture): 6 frames",
+      "edit 2 (cut 3-4): 4 frames",
+      "edit 3 (pin 3): 4 frames",
+      "edit 4 (undo 3): 4 frames",
+      "edit 5 (restore 1): 6 frames",
+      "edit 6 (undo 5): 4 frames",
+      "edit 7 (redo 5): 6 frames",
+    ]
+
+    expect run_command("s restore 0") == stopped(1, "refused: there's no edit 0")
   })
 }
 

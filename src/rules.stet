@@ -55,7 +55,7 @@ pub spec fn obeys(was: Timeline, command: Command, ids: [PictureId], now: Timeli
       and now.pins.size == was.pins.size + 1
     :unpin(frame) => now.frames == was.frames
       and every pin in now.pins { pin.frame != frame and was.pins.has(pin) }
-    :undo | :redo => true
+    :undo | :redo | :restore(_) => true
     :init(_) | :sync | :verify | :status | :sheet(_) | :history | :pictures => false
   }
 }

@@ -56,6 +56,8 @@ pub fn Shot.perform(edit self, entry: Entry) {
     :change(change) => @timeline.apply(change)
     :pin(pin) => @timeline.pin(pin.frame, pin.dialogue)
     :unpin(frame) => @timeline.unpin(frame)
+    :restore(_) => @timeline = @go_back(past)
+
     // Only a damaged history has an edit that moved a pinned frame.
     :undo(target) | :redo(target) => {
       @timeline = @go_back(past) catch Refusal(_) { fail history.misfit(target) }
