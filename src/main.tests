@@ -175,8 +175,9 @@ type Verb = capture | insert | reshoot | hold | cut | move | pin | unpin
 data Step { verb: Verb, frame: Position, amount: Amount, to: Position, letter: Letter, defer: Bool }
 type Steps = List<Step> where it.size <= 14
 
-// The model is a row of cards. A pinned card remembers where it was pinned.
-data Card { letter: Letter, pinned_at: Int? = none }
+// The model is a row of cards. A pinned card remembers where it was pinned. A card that's just been
+// added has no serial number yet.
+data Card { letter: Letter, pinned_at: Int? = none, serial: Int? = none }
 
 fn Step.command(self) -> Text {
   range = "{@frame}-{@frame + @amount - 1}"
@@ -252,5 +253,113 @@ test "any run of edits agrees with a row of cards" (steps: Steps) with scenarios
 
       expect contents_of("s/playback") == shown and contents_of("s/pictures") == kept
     }
+  })
+}
+
+// It keeps a whole copy of the cards after each edit.
+data Album {
+  versions: List<List<Card>> = [[]],
+  standing: List<Int> = [],
+  undone: List<Int> = [],
+  serials: Int = 0,
+}
+
+fn Album.cards(self) -> [Card] { @versions[@versions.size - 1] }
+
+fn Album.add(edit self, take cards: List<Card>) {
+  for edit card in cards {
+    @serials += 1
+    if card.serial is none { card.serial = @serials }
+  }
+
+  @standing.push(@versions.size)
+  @undone.clear()
+  @versions.push(cards)
+}
+
+type Revision = Int where 0 <= it <= 12
+type Turn = make(Step) | pin(Position) | undo | redo | restore(Revision)
+type Turns = List<Turn> where it.size <= 24
+
+// Takes a turn in the album, and expects the tool to do the same. Returns its headline, if it's
+// saved.
+fn Album.take_turn(edit self, turn: Turn) -> Text? {
+  match turn {
+    :make(step) => {
+      outcome = run_command("s {step.command()}")
+      after = step.on_cards(@cards())
+      expect outcome.exit_code == if after is none { 1 } else { 0 }
+      @add(try after)
+      outcome.stdout.lines()[0]
+    }
+    :pin(frame) =>
+      @take_turn(:make(Step { verb: :pin, frame, amount: 1, to: 1, letter: :a, defer: false }))
+    :undo => {
+      target = @standing.pop() else return expect_refusal("undo", "there's nothing to undo")
+      @undone.push(target)
+      @versions.push(copy @versions[target - 1])
+      @expect_headline("undo", "undo {target}")
+    }
+    :redo => {
+      target = @undone.pop() else return expect_refusal("redo", "there's nothing to redo")
+      @standing.push(target)
+      @versions.push(copy @versions[target])
+      @expect_headline("redo", "redo {target}")
+    }
+    :restore(target) => {
+      command = "restore {target}"
+      then = @versions.get(target) else return expect_refusal(command, "there's no edit {target}")
+      var cards = then.map(card => Card { ..card, pinned_at: none })
+      for at, card in @cards() {
+        if card.pinned_at is none { continue }
+        refusal = "frame {at + 1} is pinned to \"oh\", and this would"
+        was = cards.find_where(other => other.serial == card.serial)
+          else return expect_refusal(command, "{refusal} cut it")
+        if was != at {
+          return expect_refusal(command, "{refusal} move it to {was + 1}")
+        }
+
+        cards[at].pinned_at = at
+      }
+
+      @add(cards)
+      @expect_headline(command, command)
+    }
+  }
+}
+
+fn expect_refusal(command: Str, message: Str) -> Text? {
+  expect run_command("s {command}") == stopped(1, "refused: {message}")
+  none
+}
+
+fn Album.expect_headline(self, command: Str, description: Str) -> Text {
+  length = @cards().size.with_noun("frame", "frames")
+  headline = "edit {@versions.size - 1} ({description}): {length}"
+  expect conform(command).lines()[0] == headline
+  headline
+}
+
+test "any run of edits, undos, redos and restores agrees with an album of cards" (turns: Turns)
+    with scenarios {
+  with_shot(() => {
+    var album = Album {}, headlines = conform("history"), sheets: List<Text> = [conform("sheet")]
+    start = [Letter.a, :b].map(letter => {
+      Turn.make(Step { verb: :capture, frame: 1, amount: 3, to: 1, letter, defer: false })
+    })
+
+    for turn in start + turns {
+      headline = album.take_turn(turn) else continue
+      headlines.add("{headline}\n")
+      sheet = conform("sheet")
+      sheets.push(sheet)
+
+      expect contents_of("s/playback") == album.cards().map(card => "{card.letter}").join("")
+      pinned = album.cards().filter_map(card => card.pinned_at)
+      expect sheet.count("oh") == pinned.size and pinned.all(at => sheet.contains(" {at + 1}: oh"))
+    }
+
+    expect conform("history") == headlines
+    for revision, sheet in sheets { expect conform("sheet --at {revision}") == sheet }
   })
 }
