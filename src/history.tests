@@ -1,5 +1,7 @@
 // Looking back, and going back, through the real main.
-import server/scenarios { read_file, run_command, write_file }
+import sim
+import server/scenarios { check_concurrent, power_loss, read_file, run_command, write_file }
+import ./audits { audit, finished }
 import ./studio { conform, contents_of, stopped, with_old_shot, with_shot }
 
 test "history prints the headline of each saved edit, oldest first" with scenarios {
@@ -230,6 +232,35 @@ fn expect_damage(command: Str, sound: Str, damaged: Str) {
   expect read_file("s/shot.json") == saved.replace(sound, damaged)
 }
 
+test "no number in the history makes a command crash" with scenarios {
+  field = each(
+    `"origin":{"revision":`,
+    `"insert":[`,
+    `"insert":[1,[`,
+    `"insert":[1,[1,2,3],`,
+    `"pin":{"frame":`,
+    `"cut":{"first":3,"last":`,
+    `"reshoot":[{"first":2,"last":2},`,
+    `"undo":`,
+    `"redo":`,
+    `"restore":`,
+  )
+  number = each(Int.min_value(), -1, 0, 2, 4, 9, 999_999, 1 << 56, Int.max_value())
+  command = each("history", "sheet --at 4", "undo", "restore 6")
+  with_edited_shot(() => {
+    for step in ["redo", "restore 1"] { _ = conform(step) }
+    (before, after) = (read_file("s/shot.json") else "").cut_text(field)
+    rest = after else panic("it has no such field")
+    damaged = "{before}{field}{number}{rest[rest.skip(0, ascii_set("0123456789"))..]}"
+    write_file("s/shot.json", damaged)
+    outcome = run_command("s {command}")
+    if outcome.exit_code != 0 {
+      expect outcome.exit_code == 3 and outcome.stderr.contains("s/shot.json is damaged")
+      expect read_file("s/shot.json") == damaged
+    }
+  })
+}
+
 test "an old shot's history starts with the edit that it has" with scenarios {
   with_old_shot(() => {
     expect conform("history") == "edit 1 (capture): 6 frames\n"
@@ -250,5 +281,93 @@ test "an old shot whose revision can't be raised is damaged" with scenarios {
     write_file("s/shot.json", saved.replace(`"revision":1`, `"revision":72057594037927936`))
     expect run_command("s cut 1")
       == stopped(3, "failed: s/shot.json is damaged: its revision is too high")
+  })
+}
+
+// Edits of the shot "ab", which has a pin, and an edit to redo.
+table Trial | command: Str    | headline: Str                  | outcome: Str {
+  undo      | "undo"          | "edit 6 (undo 3): 3 frames"    | "abc"
+  redo      | "redo"          | "edit 6 (redo 4): 2 frames"    | "ad"
+  restore   | "restore 1"     | "edit 6 (restore 1): 3 frames" | "abc"
+  unpin     | "unpin 1"       | "edit 6 (unpin 1): 2 frames"   | "ab"
+  capture   | "capture e.jpg" | "edit 6 (capture): 3 frames"   | "abe"
+}
+
+fn with_edited_shot(scene: fn()) {
+  with_shot(() => {
+    for step in ["capture a.jpg b.jpg c.jpg", "pin 1 oh", "cut 3", "reshoot 2 d.jpg", "undo"] {
+      _ = conform(step)
+    }
+
+    scene()
+  })
+}
+
+fn first_six_sheets() -> List<Text> { List.filled_by(6, at => conform("sheet --at {at}")) }
+
+test "whatever fails, the history keeps every edit, and ends with the current one" with scenarios {
+  set_time_limit(120s)
+  trial = each(Trial.all)
+  with_edited_shot(() => {
+    (before, sheets) = (conform("history"), first_six_sheets())
+    exit_code = simulate(() => run_command("s {trial.command}").exit_code)
+    after = conform("history")
+    if after == before {
+      expect exit_code is not 0 | 4 and audit().letters == "ab"
+      _ = conform(trial.command)
+    } else {
+      expect audit().letters == trial.outcome
+      _ = conform("sync")
+    }
+
+    power_loss()
+    expect conform("history") == "{before}{trial.headline}\n"
+    expect conform("status").lines()[0] == trial.headline
+    expect first_six_sheets() == sheets and audit() == finished(trial.outcome)
+  })
+}
+
+test "whatever fails, an old shot's first edit keeps the one that it had" with scenarios {
+  with_old_shot(() => {
+    sheet = conform("sheet")
+    exit_code = simulate(() => run_command("s cut 3-4 --defer").exit_code)
+    after = conform("history")
+    expect after == "edit 1 (capture): 6 frames\nedit 2 (cut 3-4): 4 frames\n"
+      or (after == "edit 1 (capture): 6 frames\n" and exit_code != 0)
+    expect conform("sheet --at 1") == sheet
+  })
+}
+
+const more_operations_than_an_edit = 160
+
+test "history and sheet --at don't wait for an edit, wherever it has got to" with scenarios {
+  operation = each(1..=more_operations_than_an_edit)
+  with_edited_shot(() => {
+    (before, sheets) = (conform("history"), first_six_sheets())
+    (_, paused) = sim.pause_at_file_operation(
+      operation,
+      1m,
+      () => conform("undo"),
+      _ => (conform("history"), first_six_sheets()),
+    )
+
+    if paused is some((during, sheets_during)) {
+      expect operation < more_operations_than_an_edit
+      expect during == before or during == conform("history")
+      expect sheets_during == sheets
+    }
+  })
+}
+
+test "going back takes its turn with other edits" with scenarios {
+  (first, second) = each(
+    ("undo", "undo"),
+    ("redo", "redo"),
+    ("undo", "redo"),
+    ("redo", "capture e.jpg"),
+    ("restore 0", "unpin 1"),
+  )
+  with_edited_shot(() => {
+    check_concurrent("s {first}", "s {second}", reads: ["s history", "s sheet", "s status"])
   })
 }

@@ -30,9 +30,14 @@ subprocess.run(CONFORM + ["capture", "--on", str(EXPOSURES)] + names, check=True
 wanted = [name for name in names for _ in range(EXPOSURES)]
 assert audit(wanted)
 
+versions = [[], wanted]
+going_back = {10: (["undo"], 10), 11: (["redo"], 11), 12: (["restore", "2"], 2), 13: (["undo"], 13)}
 interrupted = 0
-for turn in range(10):
-    if turn % 2 == 0:
+for turn in range(14):
+    if turn in going_back:
+        edit, revision = going_back[turn]
+        wanted = versions[revision]
+    elif turn % 2 == 0:
         edit, wanted = ["hold", "1", "170"], wanted[:1] * 170 + wanted
     else:
         edit, wanted = ["cut", "1-230"], wanted[230:]
@@ -42,6 +47,9 @@ for turn in range(10):
             update.stdout.readline()
         update.kill()
     interrupted += not audit(wanted)
+    versions.append(wanted)
+    history = subprocess.check_output(CONFORM + ["history"], text=True).splitlines()
+    assert [line.split()[-2] for line in history] == [f"{len(frames):,}" for frames in versions]
 
 assert interrupted > 0, "every update finished before its kill"
 subprocess.run(CONFORM + ["sync"], check=True)
