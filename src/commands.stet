@@ -39,6 +39,12 @@ pub fn run(path: Path, command: Command, is_deferred: Bool) {
     }
   }
 
+  // The history loses nothing, and its last line is the edit that's saved with it.
+  claim before manifest.save(_, now) { now.shot.is_recorded() }
+  claim before manifest.save(_, now) {
+    every manifest.load(_) returned was { rules.keeps_history(was.shot, now.shot) }
+  }
+
   // An edit saves just what it was asked to. No other command changes the frames or the pins.
   claim before manifest.save(_, now) {
     every manifest.load(_) returned was {

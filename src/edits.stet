@@ -118,10 +118,63 @@ spec fn has_new_frames(before: [PictureId], change: Edit, after: [PictureId]) ->
   }
 }
 
+// The pictures in the frames after an edit, as a value that a history can build on.
+pub spec fn edited(frames: [PictureId], change: Edit) -> [PictureId] {
+  if not fits(change, frames.size) { return frames }
+  match change {
+    :insert(_, pictures, exposures, _) => {
+      added = range_list(0, pictures.size * exposures).map(n => pictures[n / exposures])
+      rearranged(frames, change, added)
+    }
+    :hold(frame, extra, _) =>
+      rearranged(frames, change, range_list(0, extra).map(_ => frames[frame - 1]))
+    :reshoot(span, picture) => frames[..span.first - 1]
+      + range_list(span.first - 1, span.last).map(_ => picture)
+      + frames[span.last..]
+    :cut(_) | :move(_, _) => rearranged(frames, change, [])
+  }
+}
+
+// The same for their ids.
+pub spec fn followed(ids: [FrameId], change: Edit, number: Size) -> [FrameId] {
+  if not fits(change, ids.size) { return ids }
+  rearranged(ids, change, match change {
+    :insert(_, pictures, exposures, _) => numbered(number, pictures.size * exposures)
+    :hold(_, extra, _) => numbered(number, extra)
+    :reshoot(_, _) | :cut(_) | :move(_, _) => []
+  })
+}
+
+pub spec fn numbered(added_by: Size, count: Int) -> [FrameId] {
+  range_list(0, count).map(nth => FrameId { added_by, nth: Size.of(nth) else 0 })
+}
+
+spec fn rearranged<T: Exact>(row: [T], change: Edit, added: [T]) -> [T] {
+  if not fits(change, row.size) { return row }
+  match change {
+    :insert(at, _, _, cut) => spliced(row, at - 1, added, cut)
+    :hold(frame, _, cut) => spliced(row, frame, added, cut)
+    :reshoot(_, _) => row
+    :cut(span) => spliced(row, 0, [], span)
+    :move(span, to) => {
+      others = row[..span.first - 1] + row[span.last..]
+      others[..to - 1] + row[span.first - 1..span.last] + others[to - 1..]
+    }
+  }
+}
+
+spec fn spliced<T: Exact>(row: [T], after: Int, added: [T], cut: Span?) -> [T] {
+  require 0 <= after <= row.size and is_within(cut, row.size)
+
+  kept = if cut is some(span) { row[..span.first - 1] + row[span.last..] } else { row }
+  kept[..left_of(after, cut)] + added + kept[left_of(after, cut)..]
+}
+
 // Makes an edit in place, so that its cost depends on the frames that it shifts.
 pub fn apply(edit frames: List<PictureId>, change: Edit) {
   claim succeeds == fits(change, (old frames).size)
   claim if succeeds { is_outcome(old frames, change, frames) }
+  claim if succeeds { frames == edited(old frames, change) }
   claim if fails { frames == old frames }
 
   _ = new_length(change, frames.size)
@@ -139,6 +192,7 @@ pub fn apply(edit frames: List<PictureId>, change: Edit) {
 // Does to the frames' ids what `apply` does to their pictures. `number` is this edit's.
 pub fn follow(edit ids: List<FrameId>, change: Edit, number: Size) {
   claim succeeds == fits(change, (old ids).size)
+  claim if succeeds { ids == followed(old ids, change, number) }
 
   // Each old frame that isn't cut is at its destination.
   claim if succeeds {
@@ -163,6 +217,8 @@ pub fn follow(edit ids: List<FrameId>, change: Edit, number: Size) {
 }
 
 pub fn new_ids(added_by: Size, count: Size) -> List<FrameId> {
+  claim result == numbered(added_by, count)
+
   List.filled_by(count, nth => FrameId { added_by, nth })
 }
 

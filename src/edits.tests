@@ -5,13 +5,13 @@ fn ids(letters: Str) -> List<PictureId> { letters.bytes.map(letter => PictureId(
 
 fn span(text: Str) -> Span { spans.parse(text) else panic("not a span") }
 
-fn edited(letters: Str, change: Edit) -> Text {
+fn applied(letters: Str, change: Edit) -> Text {
   var frames = ids(letters)
   apply(edit frames, change)
   frames.map(picture => "{Char(u8(Int(picture)))}").join("")
 }
 
-test edited {
+test applied {
   "", :insert(1, ids("ab"), 1, none)           => "ab"
   "abc", :insert(4, ids("xy"), 2, none)        => "abcxxyy"
   "abc", :insert(2, ids("x"), 1, none)         => "axbc"
@@ -41,11 +41,11 @@ test "an edit can't name a frame past the end" {
     :move(span("5"), 1),
     :move(span("1-3"), 3),
   )
-  expect edited("abc", change) fails Misfit.no_such_frame(5, 3)
+  expect applied("abc", change) fails Misfit.no_such_frame(5, 3)
 }
 
 test "the last six-digit frame is allowed, and no more" {
-  expect edited("a", :hold(1, 999_998, none)).size == 999_999
-  expect edited("a", :hold(1, 999_999, none)) fails Misfit.too_long
-  expect edited("", :insert(1, ids("ab"), 500_000, none)) fails Misfit.too_long
+  expect applied("a", :hold(1, 999_998, none)).size == 999_999
+  expect applied("a", :hold(1, 999_999, none)) fails Misfit.too_long
+  expect applied("", :insert(1, ids("ab"), 500_000, none)) fails Misfit.too_long
 }

@@ -52,6 +52,81 @@ pub Absent is Shown {
   }
 }
 
+// What a history means: the frames just after each edit, by their pictures and by their ids, and
+// the pins. The replay below is proved to find these.
+pub spec fn History.frames_after(self, revision: Int) -> [PictureId] {
+  decreases revision - @origin.revision
+
+  action = @action(revision) else return @origin.timeline.frames
+  match action {
+    :change(change) => edits.edited(@frames_after(revision - 1), change)
+    :pin(_) | :unpin(_) => @frames_after(revision - 1)
+    :undo(target) => @frames_after(target - 1)
+    :redo(target) | :restore(target) => @frames_after(target)
+  }
+}
+
+pub spec fn History.ids_after(self, revision: Int) -> [FrameId] {
+  decreases revision - @origin.revision
+
+  action =
+    @action(revision) else return edits.numbered(@origin.revision, @origin.timeline.frames.size)
+  match action {
+    :change(change) => edits.followed(@ids_after(revision - 1), change, revision)
+    :pin(_) | :unpin(_) => @ids_after(revision - 1)
+    :undo(target) => @ids_after(target - 1)
+    :redo(target) | :restore(target) => @ids_after(target)
+  }
+}
+
+pub spec fn History.pins_after(self, revision: Int) -> [Pin] {
+  decreases revision - @origin.revision
+
+  action = @action(revision) else return @origin.timeline.pins
+  match action {
+    :pin(pin) => timeline.pinned(@pins_after(revision - 1), pin)
+    :unpin(frame) => timeline.unpinned(@pins_after(revision - 1), frame)
+    :change(_) | :restore(_) => @pins_after(revision - 1)
+    :undo(target) => @pins_after(target - 1)
+    :redo(target) => @pins_after(target)
+  }
+}
+
+spec fn History.action(self, revision: Int) -> Action? {
+  @entries.get(revision - @origin.revision - 1)?.action
+}
+
+// These are the frames and pins just after that edit.
+pub spec fn History.gives(self, revision: Int, version: Timeline) -> Bool {
+  version.frames == @frames_after(revision) and version.pins == @pins_after(revision)
+}
+
+// It has every edit of `earlier`, with the same frames and pins.
+pub spec fn History.keeps(self, earlier: History) -> Bool {
+  @origin == earlier.origin
+    and earlier.entries.is_prefix_of(@entries)
+    and every revision in earlier.origin.revision..earlier.latest() + 1 {
+      @frames_after(revision) == earlier.frames_after(revision)
+        and @ids_after(revision) == earlier.ids_after(revision)
+        and @pins_after(revision) == earlier.pins_after(revision)
+    }
+}
+
+proof fn later_entries_change_nothing(earlier: History, later: History, revision: Int) {
+  require later.origin == earlier.origin and earlier.entries.is_prefix_of(later.entries)
+  require earlier.origin.revision <= revision <= earlier.latest()
+  decreases revision - earlier.origin.revision
+
+  claim later.frames_after(revision) == earlier.frames_after(revision)
+  claim later.ids_after(revision) == earlier.ids_after(revision)
+  claim later.pins_after(revision) == earlier.pins_after(revision)
+
+  if revision > earlier.origin.revision {
+    later_entries_change_nothing(earlier, later, earlier.basis(:frames, revision))
+    later_entries_change_nothing(earlier, later, earlier.basis(:pins, revision))
+  }
+}
+
 pub fn History.new(origin: Origin) -> History { History { origin } }
 
 pub fn History.latest(self) -> Size { @origin.revision + @entries.size }
@@ -69,8 +144,17 @@ pub fn History.description(self, revision: Size) -> Str {
 pub fn History.record(edit self, take entry: Entry) {
   require entry.action.looks_back(@origin.revision, @latest())
 
+  claim if succeeds { @entries == old @entries + [old entry] and @keeps(old self) }
+
   if Size.of(@latest() + 1) is none { fail Damage { reason: "its revision is too high" } }
   @entries.push(entry)
+  prove every revision in @origin.revision..@latest() {
+    @frames_after(revision) == (old self).frames_after(revision)
+      and @ids_after(revision) == (old self).ids_after(revision)
+      and @pins_after(revision) == (old self).pins_after(revision)
+  } by {
+    later_entries_change_nothing(old self, self, revision)
+  }
 }
 
 // The newest edit that still stands.
@@ -110,12 +194,21 @@ fn History.stacks(self) -> Stacks {
 pub fn History.timeline_at(self, revision: Size) -> Timeline {
   require @origin.revision <= revision <= @latest()
 
+  claim if succeeds { @gives(revision, result) }
+
   Timeline.of(@pins_at(revision), @frames_at(revision)) else fail misfit(revision)
 }
 
 fn History.frames_at(self, revision: Size) -> List<PictureId> {
+  require @origin.revision <= revision <= @latest()
+
+  claim if succeeds { result == @frames_after(revision) }
+
   var frames = copy @origin.timeline.frames
-  for step in reverse @lineage(:frames, revision) {
+  steps = @lineage(:frames, revision)
+  for at, step in reverse steps {
+    invariant frames == @frames_after(steps.get(at) else @origin.revision)
+
     if @entry(step).action is :change(change) {
       edits.apply(edit frames, change) catch _ { fail misfit(step) }
     }
@@ -125,8 +218,15 @@ fn History.frames_at(self, revision: Size) -> List<PictureId> {
 }
 
 fn History.pins_at(self, revision: Size) -> List<Pin> {
+  require @origin.revision <= revision <= @latest()
+
+  claim if succeeds { result == @pins_after(revision) }
+
   var pins = copy @origin.timeline.pins
-  for step in reverse @lineage(:pins, revision) {
+  steps = @lineage(:pins, revision)
+  for at, step in reverse steps {
+    invariant pins == @pins_after(steps.get(at) else @origin.revision)
+
     match @entry(step).action {
       :pin(pin) => timeline.add_pin(edit pins, pin) catch _ { fail misfit(step) }
       :unpin(frame) => timeline.remove_pin(edit pins, frame) catch _ { fail misfit(step) }
@@ -141,8 +241,13 @@ fn History.pins_at(self, revision: Size) -> List<Pin> {
 pub fn History.ids_at(self, revision: Size) -> List<FrameId> {
   require @origin.revision <= revision <= @latest()
 
+  claim if succeeds { result == @ids_after(revision) }
+
   var ids = edits.new_ids(@origin.revision, @origin.timeline.frames.size)
-  for step in reverse @lineage(:frames, revision) {
+  steps = @lineage(:frames, revision)
+  for at, step in reverse steps {
+    invariant ids == @ids_after(steps.get(at) else @origin.revision)
+
     if @entry(step).action is :change(change) {
       edits.follow(edit ids, change, step) catch _ { fail misfit(step) }
     }
@@ -156,8 +261,21 @@ type Part = frames | pins
 
 // The edits that lead from the origin to this one, newest first. It skips what was taken back.
 fn History.lineage(self, part: Part, revision: Size) -> List<Size> {
+  require @origin.revision <= revision <= @latest()
+
+  claim revision == (result.first() else @origin.revision)
+  claim every at, step in result {
+    @origin.revision < step <= @latest()
+      and @basis(part, step) == (result.get(at + 1) else @origin.revision)
+  }
+
   var steps = List<Size>(), step = revision
   while step > @origin.revision {
+    invariant @origin.revision <= step <= @latest() and revision == (steps.first() else step)
+    invariant every at, done in steps {
+      @origin.revision < done <= @latest() and @basis(part, done) == (steps.get(at + 1) else step)
+    }
+
     steps.push(step)
     step = @basis(part, step)
   }

@@ -39,6 +39,8 @@ pub fn load(folder: io.Folder) -> Manifest {
       and result == saved
   }
 
+  claim if succeeds { result.shot.is_recorded() }
+
   contents = folder.read(file_name)
   saved = json.decode_saved<Manifest>(contents) catch e { fail damaged(folder, "{e}") }
   frames = saved.shot.timeline.frames

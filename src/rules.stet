@@ -9,6 +9,8 @@ pub spec fn only_reads(command: Command) -> Bool {
   command is :status | :sheet(_) | :history | :pictures
 }
 
+pub spec fn goes_back(command: Command) -> Bool { command is :undo | :redo | :restore(_) }
+
 // Each listed picture keeps its number and its digest, and so its file's name.
 pub spec fn keeps_pictures(was: Shot, now: Shot) -> Bool {
   now.file_type == was.file_type
@@ -22,11 +24,17 @@ pub spec fn is_same_edit(was: Shot, now: Shot) -> Bool {
     and now.pictures.size == was.pictures.size
     and now.timeline == was.timeline
     and now.revision == was.revision
+    and now.last_edit == was.last_edit
+    and now.history == was.history
 }
 
+// Every saved edit stays in the history, with the same frames and pins.
+pub spec fn keeps_history(was: Shot, now: Shot) -> Bool { now.past().keeps(was.past()) }
+
 // Dialogue stays on its frame until that's unpinned, and meets the same picture until it's reshot.
+// Going back can reverse either of those, or a `pin`, so it has rules of its own.
 pub spec fn keeps_pins(was: Timeline, command: Command, now: Timeline) -> Bool {
-  every pin in was.pins {
+  goes_back(command) or every pin in was.pins {
     is_unpinned = command is :unpin(frame) and frame == pin.frame
     is_reshot = command is :reshoot(frames, _) and frames.span.has(pin.frame)
     (is_unpinned or now.pins.has(pin))

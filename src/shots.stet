@@ -37,8 +37,18 @@ pub fn Shot.past(self) -> History {
     else History(Origin { revision: @revision, description: @last_edit, timeline: @timeline })
 }
 
+// The history's last line is the current edit.
+pub spec fn Shot.is_recorded(self) -> Bool {
+  past = @history else return true
+  past.latest() == @revision
+    and past.description(@revision) == @last_edit
+    and past.gives(@revision, @timeline)
+}
+
 // Fails unless the history leads to the current edit.
 pub fn Shot.check_history(self) {
+  claim if succeeds { @is_recorded() }
+
   past = @history else return
   past.check(@pictures.size)
   if past.latest() != @revision
@@ -50,6 +60,12 @@ pub fn Shot.check_history(self) {
 
 // Makes an edit, and adds it to the history.
 pub fn Shot.perform(edit self, entry: Entry) {
+  proved require @is_recorded()
+
+  claim if succeeds { @is_recorded() and @past().keeps((old self).past()) }
+  claim if succeeds { @revision == old @revision + 1 }
+  claim @file_type == old @file_type and identical(@pictures, old @pictures)
+
   var past = @past()
   past.record(entry)
   match entry.action {

@@ -50,6 +50,7 @@ pub fn Timeline.apply(edit self, change: Edit) {
   // Any other edit that fits the shot is made.
   claim (fails edits.Misfit(_)) == not edits.fits(change, (old @frames).size)
   claim if succeeds { edits.is_outcome(old @frames, change, @frames) }
+  claim if succeeds { @frames == edits.edited(old @frames, change) }
 
   // The dialogue meets the picture that it met before, unless that very frame was reshot.
   claim @pins == old @pins
@@ -85,6 +86,7 @@ pub fn Timeline.pin(edit self, frame: FrameNumber, dialogue: Str) {
     @pins.has(Pin { frame, dialogue }) and @pins.size == (old @pins).size + 1
   }
 
+  claim if succeeds { @pins == pinned(old @pins, Pin { frame, dialogue }) }
   claim every pin in old @pins { @pins.has(pin) }
   claim if fails { @pins == old @pins }
   claim @frames == old @frames
@@ -96,12 +98,22 @@ pub fn Timeline.pin(edit self, frame: FrameNumber, dialogue: Str) {
 pub fn Timeline.unpin(edit self, frame: FrameNumber) {
   // It takes off this frame's pin, and no other.
   claim succeeds == (old @pins).any(pin => pin.frame == frame)
+  claim if succeeds { @pins == unpinned(old @pins, frame) }
   claim every pin in old @pins { pin.frame == frame or @pins.has(pin) }
   claim every pin in @pins { pin.frame != frame and (old @pins).has(pin) }
   claim if fails { @pins == old @pins }
   claim @frames == old @frames
 
   remove_pin(edit @pins, frame)
+}
+
+pub spec fn pinned(pins: [Pin], added: Pin) -> [Pin] {
+  at = pins.count(pin => pin.frame < added.frame)
+  pins[..at] + [added] + pins[at..]
+}
+
+pub spec fn unpinned(pins: [Pin], frame: FrameNumber) -> [Pin] {
+  pins.filter(pin => pin.frame != frame)
 }
 
 pub fn add_pin(edit pins: List<Pin>, added: Pin) {

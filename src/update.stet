@@ -83,6 +83,10 @@ pub fn Job.sync(self) {
 // Reads every picture again, and publishes what can still be trusted. Returns how many there are.
 pub fn verify(path: Path) -> Int {
   claim before manifest.save(_, now) {
+    every manifest.load(_) returned was { rules.is_same_edit(was.shot, now.shot) }
+  }
+
+  claim before manifest.save(_, now) {
     last manifest.load returned was and pictures.are_synced(was.shot, now.shot)
   }
 
