@@ -39,6 +39,13 @@ pub fn run(path: Path, command: Command, is_deferred: Bool) {
     }
   }
 
+  claim before manifest.save(_, now) {
+    every manifest.load(_) returned was {
+      not rules.goes_back(command)
+        or was.shot.pins_stay(now.shot.past().ids_after(now.shot.revision))
+    }
+  }
+
   // The history loses nothing, and its last line is the edit that's saved with it.
   claim before manifest.save(_, now) { now.shot.is_recorded() }
   claim before manifest.save(_, now) {
@@ -50,6 +57,8 @@ pub fn run(path: Path, command: Command, is_deferred: Bool) {
     every manifest.load(_) returned was {
       if command is :sync | :verify {
         now.shot.timeline == was.shot.timeline
+      } else if rules.goes_back(command) {
+        rules.went_back(was.shot, command, now.shot)
       } else {
         last Shot.register returned ids
           and rules.obeys(was.shot.timeline, command, ids, now.shot.timeline)
@@ -73,7 +82,7 @@ pub fn run(path: Path, command: Command, is_deferred: Bool) {
   claim if succeeds and not rules.only_reads(command) { manifest.save returned _ }
 
   // A refused edit saves nothing, and captures nothing.
-  claim if fails Refusal(_) | edits.Misfit(_) | pictures.Unusable(_) {
+  claim if fails Refusal(_) | edits.Misfit(_) | pictures.Unusable(_) | history.Absent(_) {
     manifest.save never called and pictures.keep never called
   }
 

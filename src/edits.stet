@@ -149,6 +149,19 @@ pub spec fn numbered(added_by: Size, count: Int) -> [FrameId] {
   range_list(0, count).map(nth => FrameId { added_by, nth: Size.of(nth) else 0 })
 }
 
+// They all differ, and none is from an edit later than `number`.
+pub spec fn are_distinct(ids: [FrameId], number: Int) -> Bool {
+  every at, id in ids {
+    id.added_by <= number and every later in at + 1..ids.size { ids[later] != id }
+  }
+}
+
+pub proof fn stay_distinct(ids: [FrameId], change: Edit, number: Size) {
+  require are_distinct(ids, number - 1)
+
+  claim are_distinct(followed(ids, change, number), number)
+}
+
 spec fn rearranged<T: Exact>(row: [T], change: Edit, added: [T]) -> [T] {
   if not fits(change, row.size) { return row }
   match change {

@@ -92,7 +92,7 @@ pub spec fn History.pins_after(self, revision: Int) -> [Pin] {
   }
 }
 
-spec fn History.action(self, revision: Int) -> Action? {
+pub spec fn History.action(self, revision: Int) -> Action? {
   @entries.get(revision - @origin.revision - 1)?.action
 }
 
@@ -110,6 +110,61 @@ pub spec fn History.keeps(self, earlier: History) -> Bool {
         and @ids_after(revision) == earlier.ids_after(revision)
         and @pins_after(revision) == earlier.pins_after(revision)
     }
+}
+
+// Once edit `until` was saved, this one had been made or redone, and not undone since.
+spec fn History.stands(self, revision: Int, until: Int) -> Bool {
+  decreases until - @origin.revision
+
+  action = @action(until) else return false
+  match action {
+    :undo(target) => target != revision and @stands(revision, until - 1)
+    :redo(target) => target == revision or @stands(revision, until - 1)
+    :change(_) | :pin(_) | :unpin(_) | :restore(_) =>
+      until == revision or @stands(revision, until - 1)
+  }
+}
+
+// The undo that took this edit back, if it could still be redone once edit `until` was saved.
+spec fn History.undone_by(self, revision: Int, until: Int) -> Int? {
+  decreases until - @origin.revision
+
+  claim if result is some(undo) { undo <= until }
+
+  match try @action(until) {
+    :undo(target) => if target == revision { until } else { @undone_by(revision, until - 1) }
+    :redo(target) => if target == revision { none } else { @undone_by(revision, until - 1) }
+    :change(_) | :pin(_) | :unpin(_) | :restore(_) => none
+  }
+}
+
+pub spec fn History.is_newest_standing(self, revision: Int) -> Bool {
+  @stands(revision, @latest()) and every other: Int {
+    if @stands(other, @latest()) { other <= revision }
+  }
+}
+
+pub spec fn History.is_last_undone(self, revision: Int) -> Bool {
+  @undone_by(revision, @latest()) is some(last) and every other: Int {
+    if @undone_by(other, @latest()) is some(undo) { undo <= last }
+  }
+}
+
+// No two frames have the same id, so a pin can't be satisfied by a frame that only looks like its
+// own.
+pub proof fn ids_are_distinct(past: History, revision: Size) {
+  require past.origin.revision <= revision <= past.latest()
+  decreases revision - past.origin.revision
+
+  claim edits.are_distinct(past.ids_after(revision), revision)
+
+  if revision > past.origin.revision {
+    earlier = past.basis(:frames, revision)
+    ids_are_distinct(past, earlier)
+    if past.action(revision) is some(:change(change)) {
+      edits.stay_distinct(past.ids_after(earlier), change, revision)
+    }
+  }
 }
 
 proof fn later_entries_change_nothing(earlier: History, later: History, revision: Int) {
@@ -157,20 +212,65 @@ pub fn History.record(edit self, take entry: Entry) {
   }
 }
 
-// The newest edit that still stands.
 pub fn History.next_undo(self) -> Size {
+  claim if succeeds {
+    @is_newest_standing(result) and @origin.revision < result <= @latest()
+  }
+
+  claim if fails Absent(_) {
+    every revision: Int { not @stands(revision, @latest()) }
+  }
+
   @stacks().standing.last() else fail Absent.nothing_to_undo
 }
 
-// The edit that was undone most recently.
-pub fn History.next_redo(self) -> Size { @stacks().undone.last() else fail Absent.nothing_to_redo }
+pub fn History.next_redo(self) -> Size {
+  claim if succeeds {
+    @is_last_undone(result) and @origin.revision < result <= @latest()
+  }
+
+  claim if fails Absent(_) {
+    every revision: Int { @undone_by(revision, @latest()) is none }
+  }
+
+  @stacks().undone.last() else fail Absent.nothing_to_redo
+}
 
 // The edits that can be undone, and those that can be redone. The next of each is last.
 data Stacks { standing: List<Size>, undone: List<Size> }
 
+spec fn History.are_stacks(self, standing: [Size], undone: [Size], until: Int) -> Bool {
+  (every revision: Int {
+    @stands(revision, until) == any item in standing { item == revision }
+  })
+    and (every revision: Int {
+      (@undone_by(revision, until) is not none) == any item in undone { item == revision }
+    })
+    and (every item in standing { @origin.revision < item <= until })
+    and (every item in undone { @origin.revision < item <= until })
+    and (every kept in standing {
+      every taken in undone { kept < taken }
+    })
+    and (every i in 0..standing.size {
+      every j in i + 1..standing.size { standing[i] < standing[j] }
+    })
+    and every i in 0..undone.size {
+      every j in i + 1..undone.size {
+        undone[i] > undone[j]
+          and @undone_by(undone[i], until) is some(earlier)
+          and @undone_by(undone[j], until) is some(later)
+          and earlier < later
+      }
+    }
+}
+
 fn History.stacks(self) -> Stacks {
+  claim if succeeds { @are_stacks(result.standing, result.undone, @latest()) }
+
   var standing = List<Size>(), undone = List<Size>()
   for revision in @origin.revision + 1..@latest() + 1 {
+    invariant @are_stacks(standing, undone, revision - 1)
+
     match @entry(revision).action {
       :undo(target) => {
         if standing.pop() != target { fail misfit(revision) }
@@ -322,6 +422,11 @@ fn are_listed(pictures: [PictureId], picture_count: Size) -> Bool {
 
 // How many frames each edit left, starting with the origin.
 pub fn History.lengths(self) -> List<Size> {
+  claim if succeeds {
+    result.size == @entries.size + 1
+      and every at, length in result { length == @frames_after(@origin.revision + at).size }
+  }
+
   var lengths: List<Size> = [@origin.timeline.frames.size]
   for revision in @origin.revision + 1..@latest() + 1 {
     length = lengths[@basis(:frames, revision) - @origin.revision]

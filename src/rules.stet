@@ -63,8 +63,25 @@ pub spec fn obeys(was: Timeline, command: Command, ids: [PictureId], now: Timeli
       and now.pins.size == was.pins.size + 1
     :unpin(frame) => now.frames == was.frames
       and every pin in now.pins { pin.frame != frame and was.pins.has(pin) }
-    :undo | :redo | :restore(_) => true
+    :undo | :redo | :restore(_) => false
     :init(_) | :sync | :verify | :status | :sheet(_) | :history | :pictures => false
+  }
+}
+
+// `now` is just what the history had before or after the edit that the command acts on.
+pub spec fn went_back(was: Shot, command: Command, now: Shot) -> Bool {
+  past = was.past()
+  action = now.past().action(now.revision) else return false
+  match command {
+    :undo => action is :undo(target)
+      and past.is_newest_standing(target)
+      and past.gives(target - 1, now.timeline)
+    :redo =>
+      action is :redo(target) and past.is_last_undone(target) and past.gives(target, now.timeline)
+    :restore(target) => action == :restore(target)
+      and now.timeline.frames == past.frames_after(target)
+      and now.timeline.pins == was.timeline.pins
+    else => false
   }
 }
 

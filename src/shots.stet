@@ -1,6 +1,6 @@
 // What the tool knows about one shot.
 import system { FileTime }
-import ./edits { PictureId }
+import ./edits { FrameId, PictureId }
 import ./history { Entry, History, Origin }
 import ./timeline { Refusal, Timeline }
 
@@ -45,6 +45,11 @@ pub spec fn Shot.is_recorded(self) -> Bool {
     and past.gives(@revision, @timeline)
 }
 
+// Each pinned frame is the one that `ids` has under the same number.
+pub spec fn Shot.pins_stay(self, ids: [FrameId]) -> Bool {
+  every pin in @timeline.pins { timeline.stays(pin, @past().ids_after(@revision), ids) }
+}
+
 // Fails unless the history leads to the current edit.
 pub fn Shot.check_history(self) {
   claim if succeeds { @is_recorded() }
@@ -64,6 +69,17 @@ pub fn Shot.perform(edit self, entry: Entry) {
 
   claim if succeeds { @is_recorded() and @past().keeps((old self).past()) }
   claim if succeeds { @revision == old @revision + 1 }
+  claim if succeeds { @past().action(@revision) == entry.action }
+
+  // Going back never moves a pinned frame, and a pin refuses no other restore.
+  claim if succeeds and entry.action is :undo(_) | :redo(_) | :restore(_) {
+    (old self).pins_stay(@past().ids_after(@revision))
+  }
+
+  claim if fails Refusal(_) and entry.action is :restore(target) {
+    not (old self).pins_stay((old self).past().ids_after(target))
+  }
+
   claim @file_type == old @file_type and identical(@pictures, old @pictures)
 
   var past = @past()

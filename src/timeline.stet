@@ -68,9 +68,31 @@ pub fn Timeline.apply(edit self, change: Edit) {
   edits.apply(edit @frames, change)
 }
 
+pub spec fn stays(pin: Pin, before: [FrameId], after: [FrameId]) -> Bool {
+  before.get(pin.frame - 1) is some(id) and after.get(pin.frame - 1) == id
+}
+
 // Fails unless each pinned frame is where it was. This follows the frame and not its picture, which
 // a hold may repeat on both sides of a pin.
 pub fn check_pins(pins: [Pin], before: [FrameId], after: [FrameId]) {
+  require pins.all(pin => pin.frame <= before.size)
+
+  claim succeeds == every pin in pins { stays(pin, before, after) }
+
+  // It names the first pin that doesn't stay, and says what becomes of its frame.
+  claim if fails Refusal(refusal) {
+    any at, pin in pins {
+      id = before[pin.frame - 1]
+      is_true = match refusal {
+        :moves_pin(named, to) => named == pin and to != pin.frame and after.get(to - 1) == id
+        :cuts_pin(named) => named == pin and not after.has(id)
+        :already_pinned(_) | :not_pinned(_) => false
+      }
+
+      is_true and every earlier in pins[..at] { stays(earlier, before, after) }
+    }
+  }
+
   for pin in pins {
     id = before[pin.frame - 1]
     if after.get(pin.frame - 1) == id { continue }
