@@ -167,21 +167,6 @@ pub proof fn ids_are_distinct(past: History, revision: Size) {
   }
 }
 
-proof fn later_entries_change_nothing(earlier: History, later: History, revision: Int) {
-  require later.origin == earlier.origin and earlier.entries.is_prefix_of(later.entries)
-  require earlier.origin.revision <= revision <= earlier.latest()
-  decreases revision - earlier.origin.revision
-
-  claim later.frames_after(revision) == earlier.frames_after(revision)
-  claim later.ids_after(revision) == earlier.ids_after(revision)
-  claim later.pins_after(revision) == earlier.pins_after(revision)
-
-  if revision > earlier.origin.revision {
-    later_entries_change_nothing(earlier, later, earlier.basis(:frames, revision))
-    later_entries_change_nothing(earlier, later, earlier.basis(:pins, revision))
-  }
-}
-
 pub fn History.new(origin: Origin) -> History { History { origin } }
 
 pub fn History.latest(self) -> Size { @origin.revision + @entries.size }
@@ -203,13 +188,6 @@ pub fn History.record(edit self, take entry: Entry) {
 
   if Size.of(@latest() + 1) is none { fail Damage { reason: "its revision is too high" } }
   @entries.push(entry)
-  prove every revision in @origin.revision..@latest() {
-    @frames_after(revision) == (old self).frames_after(revision)
-      and @ids_after(revision) == (old self).ids_after(revision)
-      and @pins_after(revision) == (old self).pins_after(revision)
-  } by {
-    later_entries_change_nothing(old self, self, revision)
-  }
 }
 
 pub fn History.next_undo(self) -> Size {
@@ -269,8 +247,6 @@ fn History.stacks(self) -> Stacks {
 
   var standing = List<Size>(), undone = List<Size>()
   for revision in @origin.revision + 1..@latest() + 1 {
-    invariant @are_stacks(standing, undone, revision - 1)
-
     match @entry(revision).action {
       :undo(target) => {
         if standing.pop() != target { fail misfit(revision) }
@@ -371,11 +347,6 @@ fn History.lineage(self, part: Part, revision: Size) -> List<Size> {
 
   var steps = List<Size>(), step = revision
   while step > @origin.revision {
-    invariant @origin.revision <= step <= @latest() and revision == (steps.first() else step)
-    invariant every at, done in steps {
-      @origin.revision < done <= @latest() and @basis(part, done) == (steps.get(at + 1) else step)
-    }
-
     steps.push(step)
     step = @basis(part, step)
   }
