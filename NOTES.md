@@ -20,8 +20,8 @@ None.
 
 ## Other rules
 - Files with the same bytes are one picture. The file that was captured is left where it is.
-- All of a shot's pictures have one extension, in either case (jpeg is jpg, and tiff is tif). Another
-  extension or an empty file is refused. The contents aren't decoded.
+- All of a shot's pictures have one extension, in either case (jpeg is jpg, and tiff is tif).
+  Another extension or an empty file is refused. The contents aren't decoded.
 - A refused edit captures none of its pictures. A killed one may leave some in pictures/, unlisted.
 - Pinning and unpinning count as edits. A frame has at most one pin.
 - A pinned frame may be reshot, but not cut. It has moved if it slides along a hold, even though its
@@ -38,6 +38,8 @@ None.
 - `undo`, `redo` and `restore` are edits, and each takes the next number. Pictures keep their
   numbers, and stay listed when their capture is undone.
 - An edit's number that's negative, or isn't a number, is a wrong command line.
+- An edit is saved once its headline is printed. If it's killed or fails before that, `status` and
+  `history` may show it, but a power cut can still take it back whole until the next edit or `sync`.
 - The history of a shot from before there were histories starts with the edit that it has then,
   which can be restored but not undone.
 - A history that doesn't fit the shot is damage, and like other damage it stops every command.

@@ -310,14 +310,20 @@ test "whatever fails, the history keeps every edit, and ends with the current on
   trial = each(Trial.all)
   with_edited_shot(() => {
     (before, sheets) = (conform("history"), first_six_sheets())
-    exit_code = simulate(() => run_command("s {trial.command}").exit_code)
-    after = conform("history")
-    if after == before {
-      expect exit_code is not 0 | 4 and audit().letters == "ab"
-      _ = conform(trial.command)
-    } else {
-      expect audit().letters == trial.outcome
+    outcome = simulate(() => run_command("s {trial.command}"))
+    _ = audit()
+    is_saved = outcome.exit_code is 0 | 4 or outcome.stdout.contains(trial.headline)
+    seen = conform("history")
+    expect seen == "{before}{trial.headline}\n" or (seen == before and not is_saved)
+
+    // A save that didn't finish can be seen before it's synced, and then a power cut may take it.
+    current = conform("sync --defer").lines()[0]
+    if current == trial.headline {
+      expect seen != before and audit().letters == trial.outcome
       _ = conform("sync")
+    } else {
+      expect not is_saved and conform("history") == before and audit().letters == "ab"
+      _ = conform(trial.command)
     }
 
     power_loss()

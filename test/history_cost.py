@@ -1,5 +1,5 @@
 #!/usr/bin/env python3
-"""Checks what a history costs in space and time. Time is the CPU's, since scripts share the disk."""
+"""Checks what a history costs in space, and in CPU time, since scripts share the disk."""
 import json
 import os
 import resource
