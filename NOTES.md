@@ -1,7 +1,9 @@
 # Notes
 
 ## Open questions
-None.
+- Should `clean` delete a stray that's the last copy of a captured picture? The ticket says that all
+  strays go, but rule 1 says that no picture is lost, and a frame goes to strays/ when its picture
+  has gone from pictures/. For now rule 1 wins: `clean` keeps one copy, and exits with 0.
 
 ## Rules that must always hold
 1. A picture that I captured is never altered or lost, even once no frame uses it.
@@ -17,6 +19,8 @@ None.
 8. Undo gives back exactly the frames and pins from before an edit, and redo exactly those from
    after it.
 9. Going back never moves a pinned frame.
+10. `clean` deletes nothing outside the strays folder.
+11. No other command deletes a stray.
 
 ## Other rules
 - Files with the same bytes are one picture. The file that was captured is left where it is.
@@ -50,11 +54,19 @@ None.
   `pictures` don't.
 - shot.json learns of changes made by hand at the next edit, `sync` or `verify`. `status` sees them
   at once, apart from those that only `verify` finds.
-- Only `verify` reads every picture, so one that's changed in place and keeps its size and time, or
-  that becomes unreadable, stays ready until then.
+- A picture that's changed in place and keeps its size and time, or that becomes unreadable, stays
+  ready until `verify` reads it. `clean` may read it too, but changes no marks.
 - The frames of a missing, altered or unreadable picture aren't ready, and the rest are still
   updated. Capturing the same bytes again restores it, and so does a later run that can read it.
 - A shot that's copied without its hard links gets new ones, and its old frames go to strays/.
+- If a listed picture is missing, altered or unreadable in pictures/, `clean` keeps the first stray
+  that has its bytes, whatever its name, even if no frame uses it or playback/ has it too. If it
+  finds none, it keeps the strays that it can't read, and exits with 3 if there are any. A copy that
+  can't be synced isn't relied on.
+- `clean` orders paths as plain text, so strays/10 comes before strays/2. It says on standard error
+  why it left something. A folder that it can't list or remove is only named there.
+- A power cut soon after `clean` may bring some strays back, and a file that another program adds
+  while it runs may be left without being named.
 - A picture can't fill more frames than the disk allows links to one file (about 65,000 on ext4).
   Such an edit is saved, and stays unfinished until it's shortened. Near that limit, a wrong frame
   may be missing for a while before it's linked again.
