@@ -1,8 +1,8 @@
 // A file that the tool doesn't recognize may be somebody's only copy of a picture. So when one is
-// in the way, it's moved here, and never removed.
+// in the way, it's moved here, and only `clean` removes it.
 import io
 
-const folder_name = "strays"
+pub const folder_name = "strays"
 
 // Moves the files into a new numbered folder, where they keep their names.
 pub fn set_aside(folder: io.Folder, paths: [Text]) {
@@ -18,4 +18,46 @@ pub fn set_aside(folder: io.Folder, paths: [Text]) {
 
   folder.sync(destination)
   Console.print("moved {paths.size.with_noun("stray file", "stray files")} to {destination}")
+}
+
+// Anything but a folder. Its path starts at the shot's folder.
+pub data Stray { path: Text, stat: io.Stat }
+
+// What's in the strays folder, at any depth.
+pub data Listing {
+  files: List<Stray> = [],                // in order of path
+  folders: List<Text> = [],               // each comes after the one that it's in
+  unknown: Map<Text, io.Error> = Map(),   // names that couldn't be looked up
+  unlisted: Map<Text, io.Error> = Map(),  // folders that couldn't be listed
+}
+
+// It follows no link. It looks up each name by itself, since `Folder.walk` would give up on a whole
+// folder for one that fails.
+pub fn survey(folder: io.Folder) -> Listing {
+  var found = Listing {}
+  top = folder.stat(folder_name) else return found
+  if top.kind != :folder { fail folder.error(folder_name, :not_folder) }
+
+  var pending: List<Text> = [folder_name]
+  while pending.pop() is some(parent) {
+    found.folders.push(parent)
+    names = folder.list_names(parent) catch e {
+      found.unlisted[parent] = e
+      continue
+    }
+
+    for name in names {
+      path = "{parent}/{name}"
+      entry = folder.stat(path) catch e {
+        found.unknown[path] = e
+        continue
+      }
+
+      stat = entry else continue
+      if stat.kind == :folder { pending.push(path) } else { found.files.push(Stray { path, stat }) }
+    }
+  }
+
+  found.files.sort_by(file => file.path[..])
+  found
 }
