@@ -133,7 +133,7 @@ pub spec fn are_synced(was: Shot, now: Shot) -> Bool {
   }
 }
 
-fn is_intact(folder: io.Folder, path: Str, digest: Str) -> Bool {
+pub fn is_intact(folder: io.Folder, path: Str, digest: Str) -> Bool {
   claim if succeeds {
     result == any io.Folder.read(_, from, _) returned contents {
       from == path and digest_of(contents) == digest
