@@ -31,6 +31,7 @@ pub type Command =
   | history  // list every saved edit
   | pictures  // list every picture that has been captured
   | verify  // read every picture, and check that it is as it was captured
+  | clean  // empty the strays folder, but keep the last copy of a captured picture
 
 pub data InitOptions {
   file_type: FileType = "jpg",  // the extension of the shot's pictures

@@ -1,5 +1,6 @@
 // What each command does.
 import io
+import ./cleanup
 import ./command_line { Command }
 import ./edits { Edit }
 import ./history { Entry }
@@ -79,12 +80,21 @@ pub fn run(path: Path, command: Command, is_deferred: Bool) {
     }
   }
 
-  claim if succeeds and not rules.only_reads(command) { manifest.save returned _ }
+  claim if succeeds and not rules.only_reads(command) and command is not :clean {
+    manifest.save returned _
+  }
 
   // A refused edit saves nothing, and captures nothing.
   claim if fails Refusal(_) | edits.Misfit(_) | pictures.Unusable(_) | history.Absent(_) {
     manifest.save never called and pictures.keep never called
   }
+
+  // `clean` deletes nothing but strays, and no other command deletes one.
+  claim before io.Folder.remove(_, removed, _) {
+    (command is :clean) == removed.starts_with("strays/")
+  }
+
+  claim before io.Folder.remove_folder_if_empty(_, _, _) { command is :clean }
 
   claim before report.status(state) {
     last manifest.load_confirmed returned confirmed and state == confirmed
@@ -135,6 +145,7 @@ pub fn run(path: Path, command: Command, is_deferred: Bool) {
     :history => look_back(path, shot => report.history(shot.past()))
     :pictures => print(report.catalog(manifest.load(io.Folder.open_to_read(path)).shot))
     :verify => Console.print("{update.verify(path).with_noun("picture", "pictures")} intact")
+    :clean => cleanup.clean(path)
   }
 }
 

@@ -5,6 +5,7 @@ import file_details
 import io
 import printf
 import unix
+import ./cleanup
 import ./command_line { Options }
 import ./commands
 import ./edits
@@ -23,7 +24,13 @@ claim never uses update.publish except [commands.run]
 
 // Nothing touches a frame outside the claims on `conform`.
 claim never uses io.Folder.rename except [playback.Playback.link]
-claim never uses io.Folder.remove except [playback.Playback.unlink, playback.Playback.prepare]
+
+claim never uses io.Folder.remove except [
+  playback.Playback.unlink,
+  playback.Playback.prepare,
+  cleanup.clean,
+]
+
 claim never uses file_details.make_hard_link_in except [playback.Playback.link]
 claim never uses io.Folder.rename_new except [strays.set_aside]
 claim never uses strays.set_aside except [playback.Playback.prepare, pictures.keep]
@@ -50,13 +57,22 @@ claim never uses files except [
   io.Folder.save,
   io.Folder.save_new,
   io.Folder.remove,
+  io.Folder.remove_folder_if_empty,
   io.Folder.rename,
   io.Folder.rename_new,
 ]
 
-// No file in pictures/ or strays/ is written over or removed.
+// No file in pictures/ is written over or removed, and none in strays/ is written over. The claims
+// on `run` say when a stray may be removed.
 claim before io.Folder.save(_, path, _, _, durable) { path == "shot.json" and durable }
-claim before io.Folder.remove(_, path, _) { path == ".next-frame" or path.starts_with("playback/") }
+
+claim before io.Folder.remove(_, path, _) {
+  path == ".next-frame" or path.starts_with("playback/") or path.starts_with("strays/")
+}
+
+claim before io.Folder.remove_folder_if_empty(_, path, _) {
+  path == "strays" or path.starts_with("strays/")
+}
 
 claim before io.Folder.rename(_, from, to, _, _) {
   from == ".next-frame" and to.starts_with("playback/")
@@ -96,6 +112,7 @@ pub fn main() -> u8 {
       pictures.Unusable(reason) => stop(:refused, "{reason}")
       manifest.Damaged(reason) => stop(:failed, "{reason}")
       pictures.Lost(reason) => stop(:failed, "{reason}")
+      cleanup.Incomplete(reason) => stop(:failed, "{reason}")
       io.Error(reason) => stop(:failed, reason.unquoted())
       update.Unfinished(problem) =>
         stop(:unfinished, "{problem.reason}. The edit is saved: mend that, and run sync")

@@ -384,3 +384,14 @@ test "status doesn't mark a frame that's right, but that no update has synced" w
     expect conform("status").ends_with("ready: 1\nnot ready: 2\nunfinished: run sync\n")
   })
 }
+
+test "whatever the harm, clean keeps a stray that has the picture's bytes" with scenarios {
+  (harm, is_known) = (each(Harm.all), each(true, false))
+  with_harmed_shot(harm, () => {
+    if is_known { expect run_command("s verify").exit_code == 3 }
+    for letter in ["a", "b", "x"] { write_file("s/strays/{letter}", letter) }
+    outcome = run_command("s clean")
+    expect (outcome.exit_code, outcome.stdout) == (0, "kept strays/b\ndeleted 2 stray files\n")
+    expect contents_of("s/strays") == "b"
+  })
+}

@@ -64,7 +64,7 @@ pub spec fn obeys(was: Timeline, command: Command, ids: [PictureId], now: Timeli
     :unpin(frame) => now.frames == was.frames
       and every pin in now.pins { pin.frame != frame and was.pins.has(pin) }
     :undo | :redo | :restore(_) => false
-    :init(_) | :sync | :verify | :status | :sheet(_) | :history | :pictures => false
+    :init(_) | :sync | :verify | :status | :sheet(_) | :history | :pictures | :clean => false
   }
 }
 

@@ -1,4 +1,4 @@
-// Every change to a shot's folder starts here.
+// Every change to a shot's folder starts here, apart from `clean`.
 import cli
 import file_changes
 import io
