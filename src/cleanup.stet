@@ -26,7 +26,10 @@ pub fn clean(path: Path) {
   found = strays.survey(folder)
   var outcome = Outcome { kept: found.unknown.keys(), errors: found.unknown.values() }
   delete_files(folder, shot, found, edit outcome)
-  remove_folders(folder, found, edit outcome)
+  for _, inner in reverse found.folders {
+    finish_folder(folder, found, inner) catch e { outcome.errors.push(e) }
+  }
+
   outcome.print()
   if not outcome.errors.is_empty() { fail Incomplete {} }
 }
@@ -53,16 +56,12 @@ fn delete_files(folder: io.Folder, shot: Shot, found: Listing, edit outcome: Out
   }
 }
 
-// A folder that couldn't be listed may be empty, and then it goes like any other.
-fn remove_folders(folder: io.Folder, found: Listing, edit outcome: Outcome) {
-  for _, path in reverse found.folders {
-    is_removed = folder.remove_folder_if_empty(path, durable: false) catch e {
-      outcome.errors.push(e)
-      continue
-    }
-
-    if not is_removed and found.unlisted.get(path) is some(e) { outcome.errors.push(e) }
-  }
+// Removes a folder if it's empty, as even one that couldn't be listed may be. Each folder that's
+// left is synced, or else the shot's own is, so that a power cut doesn't bring the strays back.
+fn finish_folder(folder: io.Folder, found: Listing, path: Str) {
+  if folder.remove_folder_if_empty(path, durable: path == strays.folder_name) { return }
+  if found.unlisted.get(path) is some(e) { fail e }
+  folder.sync(path)
 }
 
 fn Outcome.print(self) {

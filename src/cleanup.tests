@@ -1,8 +1,10 @@
 // `clean`, through the real main.
 import file_details
-import server/scenarios { CommandResult, main_host, read_file, run_command, write_file }
+import server/scenarios {
+  CommandResult, check_concurrent, main_host, power_loss, read_file, run_command, write_file,
+}
 import ./audits { audit, finished }
-import ./studio { conform, contents_of, names_in, stopped, with_shot }
+import ./studio { conform, contents_of, kill_at, names_in, stopped, with_shot }
 
 // Changes the machine's files behind the tool's back.
 fn by_hand(change: concurrent fn() fails io.Error) {
@@ -153,5 +155,53 @@ test "a stray that can't be read is kept if it could be a lost picture" with sce
     expect outcome.exit_code == 3
     expect outcome.stdout.lines()
       == ["kept strays/1/000003.jpg", "kept strays/1/000004.jpg", "deleted 1 stray file"]
+  })
+}
+
+test "whatever fails, clean loses no picture, and running it again finishes the job"
+    with scenarios {
+  with_stranded_picture(() => {
+    write_file("s/strays/2/thumbs/.index", "index")
+    before = read_file("s/shot.json")
+    _ = simulate(() => run_command("s clean"))
+    expect contents_of("s/strays/1").contains("b")
+    expect run_command("s clean").exit_code == 0
+    expect names_in("s/strays") == ["1"] and contents_of("s/strays/1") == "b"
+
+    power_loss()
+    expect contents_of("s/strays/1").contains("b")
+    expect read_file("s/shot.json") == before and audit(lost: "b") == finished("aa")
+  })
+}
+
+const more_operations_than_a_clean = 200
+
+test "a copy that was made by hand outlasts a power cut once the others are deleted"
+    with scenarios {
+  (path, operation) = (each(picture_b, "strays/0/b.jpg"), each(1..=more_operations_than_a_clean))
+  with_stranded_picture(() => {
+    by_hand(() => {
+      shot = io.Folder.open_to_edit("s")
+      shot.make_folders("strays/0", durable: false)
+      shot.open_to_write(path, durable: false).write_at(0, "b")
+    })
+
+    if kill_at(operation, "clean") { expect operation < more_operations_than_a_clean }
+
+    // The disk may save the deletions before it saves the copy.
+    by_hand(() => io.Folder.open_to_edit("s").sync_all(["strays/1", "strays", ""]))
+    power_loss()
+    left = contents_of("s/pictures") + contents_of("s/strays/0") + contents_of("s/strays/1")
+    expect left.contains("b")
+  })
+}
+
+test "clean takes turns with other commands" with scenarios {
+  other = each("s sync", "s clean", "s capture s/strays/1/x.jpg")
+  (first, second) = each(("s clean", other), (other, "s clean"))
+  with_shot(() => {
+    _ = conform("capture a.jpg")
+    for path in ["strays/1/x.jpg", "playback/y", "playback/z"] { write_file("s/{path}", "x") }
+    check_concurrent(first, second, reads: ["s status", "s clean"])
   })
 }
