@@ -4,7 +4,7 @@ import printf
 import ./last_copies
 import ./manifest
 import ./shots { Shot }
-import ./strays { Listing }
+import ./strays { Listing, Stray }
 
 pub data Incomplete {}
 
@@ -19,7 +19,47 @@ data Outcome {
   errors: List<io.Error> = [],
 }
 
+spec fn are_deleted(files: [Stray], spared: Map<Text, last_copies.Reason>) -> Bool {
+  every file in files {
+    spared.has(file.path) or io.Folder.remove(_, file.path) returned _
+  }
+}
+
 pub fn clean(path: Path) {
+  // It only deletes, and only in the strays folder of a shot that isn't damaged.
+  claim never uses files except [
+    files.read,
+    io.Folder.open_to_edit,
+    io.Folder.lock,
+    io.Folder.sync,
+    io.Folder.remove,
+    io.Folder.remove_folder_if_empty,
+  ]
+
+  claim before io.Folder.remove(_, removed, _) {
+    removed.starts_with("strays/") and manifest.load returned _
+  }
+
+  claim before io.Folder.remove_folder_if_empty(_, _, _) { manifest.load returned _ }
+
+  // It never deletes the last copy of a picture.
+  claim before io.Folder.remove(_, removed, _) {
+    last manifest.load returned saved
+      and last strays.survey returned listed
+      and last last_copies.find returned spared
+      and not spared.has(removed)
+      and any file in listed.files {
+        file.path == removed and last_copies.is_expendable(saved.shot, listed.files, spared, file)
+      }
+  }
+
+  // If it succeeds, it has deleted every other file that it found.
+  claim if succeeds {
+    last strays.survey returned listed
+      and last last_copies.find returned spared
+      and are_deleted(listed.files, spared)
+  }
+
   folder = io.Folder.open_to_edit(path)
   _lock = folder.lock()
   shot = manifest.load(folder).shot
@@ -35,6 +75,10 @@ pub fn clean(path: Path) {
 }
 
 fn delete_files(folder: io.Folder, shot: Shot, found: Listing, edit outcome: Outcome) {
+  claim if outcome.errors.is_empty() {
+    last last_copies.find returned spared and are_deleted(found.files, spared)
+  }
+
   spared = last_copies.find(folder, shot, found.files)
   for path, reason in spared {
     outcome.kept.push(path)
@@ -44,7 +88,9 @@ fn delete_files(folder: io.Folder, shot: Shot, found: Listing, edit outcome: Out
     }
   }
 
-  for file in found.files {
+  for done, file in found.files {
+    invariant if outcome.errors.is_empty() { are_deleted(found.files[..done], spared) }
+
     if spared.has(file.path) { continue }
     folder.remove(file.path, durable: false) catch e {
       outcome.kept.push(file.path)

@@ -89,12 +89,10 @@ pub fn run(path: Path, command: Command, is_deferred: Bool) {
     manifest.save never called and pictures.keep never called
   }
 
-  // `clean` deletes nothing but strays, and no other command deletes one.
-  claim before io.Folder.remove(_, removed, _) {
-    (command is :clean) == removed.starts_with("strays/")
-  }
-
-  claim before io.Folder.remove_folder_if_empty(_, _, _) { command is :clean }
+  // `clean` deletes nothing but strays, and no other command deletes one. Only these two remove
+  // files.
+  claim before cleanup.clean(_) { command is :clean }
+  claim before update.conform(_, _, _) { command is not :clean }
 
   claim before report.status(state) {
     last manifest.load_confirmed returned confirmed and state == confirmed

@@ -38,6 +38,10 @@ claim never uses playback.Playback.link except [update.conform]
 claim never uses playback.Playback.unlink except [update.conform]
 claim never uses playback.Playback.prepare except [update.conform]
 
+// Nothing empties the strays folder outside the claims on `run`.
+claim never uses io.Folder.remove_folder_if_empty except [cleanup.clean]
+claim never uses cleanup.clean except [commands.run]
+
 // Only `init` takes the playback folder for empty without listing it.
 claim never uses playback.Playback.new except [playback.survey, update.create]
 

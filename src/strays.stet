@@ -31,15 +31,25 @@ pub data Listing {
   unlisted: Map<Text, io.Error> = Map(),  // folders that couldn't be listed
 }
 
+spec fn Listing.is_confined(self) -> Bool {
+  @files.all(file => file.path.starts_with("strays/")) and @folders.all(path => is_within(path))
+}
+
+spec fn is_within(path: Str) -> Bool { path == "strays" or path.starts_with("strays/") }
+
 // It follows no link. It looks up each name by itself, since `Folder.walk` would give up on a whole
 // folder for one that fails.
 pub fn survey(folder: io.Folder) -> Listing {
+  claim if succeeds { result.is_confined() }
+
   var found = Listing {}
   top = folder.stat(folder_name) else return found
   if top.kind != :folder { fail folder.error(folder_name, :not_folder) }
 
   var pending: List<Text> = [folder_name]
   while pending.pop() is some(parent) {
+    invariant found.is_confined() and pending.all(path => is_within(path))
+
     found.folders.push(parent)
     names = folder.list_names(parent) catch e {
       found.unlisted[parent] = e
@@ -47,6 +57,8 @@ pub fn survey(folder: io.Folder) -> Listing {
     }
 
     for name in names {
+      invariant found.is_confined() and pending.all(path => is_within(path))
+
       path = "{parent}/{name}"
       entry = folder.stat(path) catch e {
         found.unknown[path] = e

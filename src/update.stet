@@ -135,6 +135,11 @@ fn conform(folder: io.Folder, take shot: Shot, is_deferred: Bool) {
   claim before Playback.link(_, _, _, frame) { is_unmarked(frame) }
   claim before Playback.unlink(_, _, _, frame) { is_unmarked(frame) }
 
+  // It deletes no stray.
+  claim before io.Folder.remove(_, path, _) {
+    path == ".next-frame" or path.starts_with("playback/")
+  }
+
   // An update that's neither deferred nor cut short leaves the sequence finished.
   claim if succeeds and not is_deferred {
     last manifest.save(_, saved) returned _ and saved.finished
