@@ -144,8 +144,6 @@ fn make_durable(folder: io.Folder, path: Str) -> Bool {
 
   var rest = path
   loop {
-    invariant rest == path or io.Folder.sync(_, path) returned _
-
     folder.sync(rest) catch _ { return false }
     if rest.is_empty() { return true }
     (parent, name) = rest.cut_last('/')

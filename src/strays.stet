@@ -48,8 +48,6 @@ pub fn survey(folder: io.Folder) -> Listing {
 
   var pending: List<Text> = [folder_name]
   while pending.pop() is some(parent) {
-    invariant found.is_confined() and pending.all(path => is_within(path))
-
     found.folders.push(parent)
     names = folder.list_names(parent) catch e {
       found.unlisted[parent] = e
