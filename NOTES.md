@@ -66,7 +66,7 @@
 - `clean` orders paths as plain text, so strays/10 comes before strays/2. It says on standard error
   why it left something. A folder that it can't list or remove is only named there.
 - Once `clean` has succeeded, a power cut doesn't bring the strays back. A file that another program
-  adds while it runs may be left without being named. What's mounted in strays/ counts as being in it.
+  adds while it runs may be left without being named. A disk mounted in strays/ is emptied too.
 - A picture can't fill more frames than the disk allows links to one file (about 65,000 on ext4).
   Such an edit is saved, and stays unfinished until it's shortened. Near that limit, a wrong frame
   may be missing for a while before it's linked again.
