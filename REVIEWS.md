@@ -89,3 +89,76 @@ README.md or NOTES.md names most of these gaps. I saw each but the last.
   still deletes its strays and exits with 0.
 - `clean` took 36 s on empty folders nested 1,200 deep, and edits wait for it.
 - NOTES.md says that `clean` empties a disk that's mounted in strays/.
+
+## 2027-01-08, at 7cb0d58 (where the review above didn't look)
+
+Three more bugs. Each needs a large input, and none loses a picture or makes a mark false. The code
+is as it was above, so those five bugs still stand.
+
+Tried with the built program on ext4, and found right:
+- Shots made by the builds at 25f5d15 and 9132247, a shot whose `history` was deleted by hand, and
+  copies made by `cp -a`, `cp -al` and `tar`.
+- Options in each position, shots and pictures reached through links and `..`, names that aren't
+  UTF-8, closed standard streams, and capturing a frame that was painted over.
+- File permissions, as root without its power to override them. A disk that can't lock, one that
+  can't rename without replacing, and a 100 s wait for the lock.
+- 30,000 pictures in one capture with 64 file descriptors, and 5,000 edits of a 100,000-frame shot,
+  written straight into its history (`undo` took 2 s, or 28 s at 980,000 frames).
+- On the simulated disk, about 12,700 runs with a power cut: after two kills in a row, or after a
+  kill and another command while a frame was a picture's last copy.
+
+Still not tried: a disk mounted in strays/, a second user, or a real power cut.
+
+### Bugs, worst first
+Each starts with `conform s init`. Bugs 6 and 8 go on with this, for the N that they give:
+
+    mkdir cam; for i in $(seq $N); do echo $i > cam/$i.jpg; done
+    conform s capture cam/*.jpg
+
+**6. Piping `clean` into the commands that restore its kept files hangs for good.** N is 3,000.
+
+    rm -f s/pictures/*; conform s sync     # by accident; the frames go to strays/1
+    conform s clean | while read word path; do
+      [ $word = kept ] && conform s capture s/$path --defer
+    done
+
+- Right: the pictures are restored. README.md says to give each kept file to an edit, and the ticket
+  has them one to a line. With N at 2,000, the same loop gets going at once.
+- Seen: nothing is restored. `clean` waits to write its list, and the first `capture` waits for
+  `clean`, as does an edit or `sync` from anywhere else. I stopped it after 60 s. Saving the list to
+  a file, and giving it all to one `capture`, takes 2 s.
+
+**7. A large file of the wrong type crashes `capture`.** A video beside the stills, in
+`capture card/*`, is such a file.
+
+    echo a > a.jpg; truncate -s 200G take.mov      # or any size above the machine's memory
+    conform s capture a.jpg take.mov
+
+- Right: `refused: take.mov isn't a .jpg file`, and exit 1. NOTES.md says that another extension is
+  refused.
+- Seen: `The program ran out of memory`, a stack trace that doesn't name the file, and exit 102,
+  which README.md doesn't list. 40 GB does the same on a machine with 24. An 8 GB file is refused,
+  but only after taking 8.4 GB of memory and 6.5 s. The shot is unchanged.
+
+**8. Restoring many altered pictures takes minutes where seconds would do.** N is 10,000.
+
+    for f in s/playback/*; do echo tag >> $f; done     # as root, like a batch tagger that's forced
+    conform s capture cam/*.jpg --defer
+
+- Right: seconds. The first capture took 8 s, and this one takes 7 s if pictures/ is emptied first.
+- Seen: 199 s, while other edits have to wait. It's 10 s for 2,000 pictures and 48 s for 5,000. It
+  prints `moved 1 stray file` 10,000 times, and leaves 10,000 folders in strays/.
+
+### For the owner to decide
+I saw each of these.
+- If a picture's file is replaced during an update, before its frame is linked, `sync` succeeds and
+  shot.json says finished with the wrong picture playing. `status` does notice. README.md names this
+  gap, but only warns against writing in playback/.
+- A repeated option silently keeps its last value. `hold 1 2 --cut 4 --cut 6` cuts only frame 6, so
+  the shot grows by a frame, and `capture a.jpg --on 2 b.jpg --on 3` shows both for three frames.
+- `verify` can't check a write-protected shot, such as an archived one. It says only
+  `s/shot.json: access is denied`, whether or not a picture is altered.
+- A command that has to wait says `end the run that has it`, and then gives advice about WASI.
+  That's the library's message, but the run that it says to end is usually a healthy edit.
+- Bug 2 has a twin in playback/. One file there that can't be looked up, even Thumbs.db, stops an
+  edit with `s/playback: the system reported an error`, which doesn't say which file.
