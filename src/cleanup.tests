@@ -196,6 +196,54 @@ test "a copy that was made by hand outlasts a power cut once the others are dele
   })
 }
 
+test "a shot that's the strays folder itself is left whole" with scenarios {
+  with_shot(() => {
+    expect run_command("s/strays init").exit_code == 0
+    expect run_command("s/strays capture a.jpg").exit_code == 0
+    expect run_command("s clean") == CommandResult {
+      stdout: "kept strays/pictures/000001-ca978112ca1bbdca.jpg\nkept strays/playback/000001.jpg\n"
+        + "kept strays/shot.json\ndeleted 0 stray files\n",
+      stderr: "conform: strays is another shot, so it's left whole\n",
+    }
+
+    expect run_command("s/strays verify").stdout == "1 picture intact\n"
+  })
+}
+
+test "a shot that an update has moved out of playback/ is left whole" with scenarios {
+  with_shot(() => {
+    expect run_command("s/playback/inner init").exit_code == 0
+    expect run_command("s/playback/inner capture a.jpg").exit_code == 0
+    _ = conform("sync")
+    expect run_command("s clean").exit_code == 0
+    expect run_command("s/strays/1/inner status").stdout.ends_with("ready: 1\nfinished\n")
+  })
+}
+
+test "a shot.json beside a pictures folder makes a shot, even a damaged one" with scenarios {
+  with_shot(() => {
+    for path in [
+      "1/Thumbs.db",
+      "1/inner/shot.json",
+      "1/inner/pictures/000001-3757678796a5a631.jpg",
+      "1/inner/notes.txt",
+      "3/pictures/x.jpg",
+    ] {
+      write_file("s/strays/{path}", "\{\n")
+    }
+
+    write_file("s/strays/2/shot.json", read_file("s/shot.json") else panic("it's missing"))
+    outcome = run_command("s clean")
+    expect outcome.exit_code == 0
+      and outcome.stdout.lines() == [
+        "kept strays/1/inner/notes.txt",
+        "kept strays/1/inner/pictures/000001-3757678796a5a631.jpg",
+        "kept strays/1/inner/shot.json",
+        "deleted 3 stray files",
+      ]
+  })
+}
+
 test "clean takes turns with other commands" with scenarios {
   other = each("s sync", "s clean", "s capture s/strays/1/x.jpg")
   (first, second) = each(("s clean", other), (other, "s clean"))

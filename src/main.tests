@@ -11,6 +11,15 @@ test "a new shot is empty and finished, and can't be started twice" with scenari
   })
 }
 
+test "init refuses a folder that has something under a name that a shot uses" with scenarios {
+  name = each("pictures", "playback", "strays")
+  with_shot(() => {
+    write_file("film/{name}/notes.txt", "my notes\n")
+    expect run_command("film init") == stopped(1, "refused: film/{name} exists already")
+    expect names_in("film") == [name]
+  })
+}
+
 test "a capture keeps a copy of each different picture" with scenarios {
   with_shot(() => {
     expect conform("capture a.jpg b.jpg a.jpg --on 2").starts_with("edit 1 (capture): 6 frames")
