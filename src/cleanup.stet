@@ -25,6 +25,17 @@ spec fn are_deleted(files: [Stray], spared: Map<Text, last_copies.Reason>) -> Bo
   }
 }
 
+// `path` is, or is inside, a folder that has a file shot.json and a folder pictures. A name that
+// couldn't be looked up may be either.
+spec fn may_be_of_shot(listed: Listing, path: Str) -> Bool {
+  any top in listed.folders {
+    (path == top or path.starts_with("{top}/"))
+      and (listed.unknown.has("{top}/pictures") or listed.folders.has("{top}/pictures"))
+      and (listed.unknown.has("{top}/shot.json")
+        or any file in listed.files { file.path == "{top}/shot.json" and file.stat.kind == :file })
+  }
+}
+
 pub fn clean(path: Path) {
   // It only deletes, and only in the strays folder of a shot that isn't damaged.
   claim never uses files except [
@@ -41,6 +52,15 @@ pub fn clean(path: Path) {
   }
 
   claim before io.Folder.remove_folder_if_empty(_, _, _) { manifest.load returned _ }
+
+  // It deletes nothing of another shot's.
+  claim before io.Folder.remove(_, removed, _) {
+    last strays.survey returned listed and not may_be_of_shot(listed, removed)
+  }
+
+  claim before io.Folder.remove_folder_if_empty(_, removed, _) {
+    last strays.survey returned listed and not may_be_of_shot(listed, removed)
+  }
 
   // It never deletes the last copy of a picture.
   claim before io.Folder.remove(_, removed, _) {

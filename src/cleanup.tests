@@ -1,5 +1,6 @@
 // `clean`, through the real main.
 import file_details
+import system
 import server/scenarios {
   CommandResult, check_concurrent, main_host, power_loss, read_file, run_command, write_file,
 }
@@ -241,6 +242,88 @@ test "a shot.json beside a pictures folder makes a shot, even a damaged one" wit
         "kept strays/1/inner/shot.json",
         "deleted 3 stray files",
       ]
+  })
+}
+
+table Name | text: Str {
+  manifest | "shot.json"
+  pictures | "pictures"
+  other    | "pictures2"
+}
+
+type Kind = folder | file | copy_of_b | link_to_file | link_to_folder
+type Place = List<Name> where it.size <= 2
+
+// What to put in one folder under the two names that make a shot. `is_shot` makes it one.
+data Filling { place: Place, manifest: Kind?, pictures: Kind?, is_shot: Bool }
+type Fillings = List<Filling> where it.size <= 5
+
+// What's in the strays folder, by path.
+data Tree { kinds: Map<Text, Kind> = Map() }
+
+// Adds an entry and the folders above it, as far as their names are free.
+fn Tree.add(edit self, names: [Name], kind: Kind) {
+  var path: Text = "strays"
+  for name in names {
+    if @kinds.get_or_insert(path, :folder) != :folder { return }
+    path.add("/{name.text}")
+  }
+
+  _ = @kinds.get_or_insert(path, kind)
+}
+
+fn Tree.write(self) {
+  for path, kind in @kinds {
+    at = system.any_path("s/{path}")
+    match kind {
+      :folder => io.make_folders(at)
+      :file => io.save(at, "x")
+      :copy_of_b => io.save(at, "b")
+      :link_to_file => file_details.make_symlink("/here/s/shot.json", at)
+      :link_to_folder => file_details.make_symlink("/here/s/pictures", at)
+    }
+  }
+}
+
+fn Tree.is_of_shot(self, path: Str) -> Bool {
+  (@kinds.get("{path}/shot.json") is some(:file | :copy_of_b)
+      and @kinds.get("{path}/pictures") == :folder)
+    or (path.contains("/") and @is_of_shot(path.cut_last('/').0))
+}
+
+test "in any tree, clean leaves just the other shots, and one copy of its own" (fillings: Fillings)
+    with scenarios {
+  var tree = Tree {}
+  for Filling { place, manifest, pictures, is_shot } in fillings {
+    if is_shot { tree.add(place + [:manifest], :file) }
+    if is_shot { tree.add(place + [:pictures], :folder) }
+    if manifest is some(kind) { tree.add(place + [:manifest], kind) }
+    if pictures is some(kind) { tree.add(place + [:pictures], kind) }
+  }
+
+  paths = tree.kinds.keys().sorted()
+  files = paths.filter(path => tree.kinds[path] != :folder)
+  last_copy =
+    files.first_where(path => tree.kinds[path] == :copy_of_b and not tree.is_of_shot(path))
+  needed = paths.filter(path => tree.is_of_shot(path) or last_copy == path)
+  kept = files.filter(path => needed.has(path))
+  with_shot(() => {
+    _ = conform("capture b.jpg --defer")
+    by_hand(() => {
+      io.remove("s/pictures/000001-3e23e8160039594a.jpg")
+      tree.write()
+    })
+
+    outcome = run_command("s clean")
+    count = (files.size - kept.size).with_noun("stray file", "stray files")
+    expect outcome.stdout == kept.map(path => "kept {path}\n").join("") + "deleted {count}\n"
+    expect outcome.exit_code == 0 and outcome.stderr.is_empty() == needed.is_empty()
+    by_hand(() => {
+      shot = io.Folder.open_to_read("s")
+      for path in paths {
+        expect shot.exists(path) == needed.any(inner => "{inner}/".starts_with("{path}/"))
+      }
+    })
   })
 }
 
