@@ -1,9 +1,7 @@
 # Notes
 
 ## Open questions
-- Should `clean` delete a stray that's the last copy of a captured picture? The ticket says that all
-  strays go, but rule 1 says that no picture is lost, and a frame goes to strays/ when its picture
-  has gone from pictures/. For now rule 1 wins: `clean` keeps one copy, and exits with 0.
+None.
 
 ## Rules that must always hold
 1. A picture that I captured is never altered or lost, even once no frame uses it.
@@ -19,7 +17,7 @@
 8. Undo gives back exactly the frames and pins from before an edit, and redo exactly those from
    after it.
 9. Going back never moves a pinned frame.
-10. `clean` deletes nothing outside the strays folder.
+10. `clean` deletes nothing outside the strays folder, and nothing of another shot's.
 11. No other command deletes a stray.
 
 ## Other rules
@@ -63,6 +61,10 @@
   that has its bytes, whatever its name, even if no frame uses it or playback/ has it too. If it
   finds none, it keeps the strays that it can't read, and exits with 3 if there are any. A copy that
   can't be synced isn't relied on.
+- `init` refuses a folder that has anything named shot.json, pictures, playback or strays.
+- If shot.json or pictures can't be looked up in a folder that would otherwise be a shot, `clean`
+  leaves that folder whole, and exits with 3. Anything else in another shot that can't be looked up
+  or listed is named on standard error, and isn't a failure.
 - `clean` orders paths as plain text, so strays/10 comes before strays/2. It says on standard error
   why it left something. A folder that it can't list or remove is only named there.
 - Once `clean` has succeeded, a power cut doesn't bring the strays back. A file that another program

@@ -3,6 +3,7 @@ import io
 import printf
 import ./last_copies
 import ./manifest
+import ./other_shots { OtherShot, may_be_of_shot }
 import ./shots { Shot }
 import ./strays { Listing, Stray }
 
@@ -22,17 +23,6 @@ data Outcome {
 spec fn are_deleted(files: [Stray], spared: Map<Text, last_copies.Reason>) -> Bool {
   every file in files {
     spared.has(file.path) or io.Folder.remove(_, file.path) returned _
-  }
-}
-
-// `path` is, or is inside, a folder that has a file shot.json and a folder pictures. A name that
-// couldn't be looked up may be either.
-spec fn may_be_of_shot(listed: Listing, path: Str) -> Bool {
-  any top in listed.folders {
-    (path == top or path.starts_with("{top}/"))
-      and (listed.unknown.has("{top}/pictures") or listed.folders.has("{top}/pictures"))
-      and (listed.unknown.has("{top}/shot.json")
-        or any file in listed.files { file.path == "{top}/shot.json" and file.stat.kind == :file })
   }
 }
 
@@ -62,31 +52,39 @@ pub fn clean(path: Path) {
     last strays.survey returned listed and not may_be_of_shot(listed, removed)
   }
 
-  // It never deletes the last copy of a picture.
+  // Its own strays are all the files that it found, apart from those.
+  claim before last_copies.find(_, _, own) {
+    last strays.survey returned listed
+      and (every file in own {
+        listed.files.has(file) and not may_be_of_shot(listed, file.path)
+      })
+      and every file in listed.files { own.has(file) or may_be_of_shot(listed, file.path) }
+  }
+
+  // It never deletes the last copy of a picture, and only counts on a copy among its own strays.
   claim before io.Folder.remove(_, removed, _) {
     last manifest.load returned saved
-      and last strays.survey returned listed
-      and last last_copies.find returned spared
+      and last last_copies.find(_, _, own) returned spared
       and not spared.has(removed)
-      and any file in listed.files {
-        file.path == removed and last_copies.is_expendable(saved.shot, listed.files, spared, file)
+      and any file in own {
+        file.path == removed and last_copies.is_expendable(saved.shot, own, spared, file)
       }
   }
 
-  // If it succeeds, it has deleted every other file that it found.
+  // If it succeeds, it has deleted the rest of them.
   claim if succeeds {
-    last strays.survey returned listed
-      and last last_copies.find returned spared
-      and are_deleted(listed.files, spared)
+    last last_copies.find(_, _, own) returned spared and are_deleted(own, spared)
   }
 
   folder = io.Folder.open_to_edit(path)
   _lock = folder.lock()
   shot = manifest.load(folder).shot
   found = strays.survey(folder)
-  var outcome = Outcome { kept: found.unknown.keys(), errors: found.unknown.values() }
-  delete_files(folder, shot, found, edit outcome)
+  others = other_shots.find(found)
+  var outcome = Outcome(found, others)
+  delete_files(folder, shot, found.files.filter(file => not is_in(others, file.path)), edit outcome)
   for _, inner in reverse found.folders {
+    if is_in(others, inner) { continue }
     finish_folder(folder, found, inner) catch e { outcome.errors.push(e) }
   }
 
@@ -94,12 +92,39 @@ pub fn clean(path: Path) {
   if not outcome.errors.is_empty() { fail Incomplete {} }
 }
 
-fn delete_files(folder: io.Folder, shot: Shot, found: Listing, edit outcome: Outcome) {
-  claim if outcome.errors.is_empty() {
-    last last_copies.find returned spared and are_deleted(found.files, spared)
+fn is_in(others: [OtherShot], path: Str) -> Bool { others.any(other => other.has(path)) }
+
+// Starts with what's left untouched: the other shots, and the names that couldn't be looked up.
+fn Outcome.new(found: Listing, others: [OtherShot]) -> Outcome {
+  var outcome = Outcome { kept: found.unknown.keys() }
+  for file in found.files {
+    if is_in(others, file.path) { outcome.kept.push(file.path) }
   }
 
-  spared = last_copies.find(folder, shot, found.files)
+  for other in others {
+    verb = if other.is_certain { "is" } else { "may be" }
+    outcome.advice.push("{other.folder} {verb} another shot, so it's left whole")
+  }
+
+  // Damage inside another shot is no failure, since none of it was to be deleted.
+  certain = others.filter(other => other.is_certain)
+  for path, e in found.unknown {
+    if is_in(certain, path) { outcome.advice.push(e.unquoted()) } else { outcome.errors.push(e) }
+  }
+
+  for path, e in found.unlisted {
+    if is_in(others, path) { outcome.advice.push(e.unquoted()) }
+  }
+
+  outcome
+}
+
+fn delete_files(folder: io.Folder, shot: Shot, files: [Stray], edit outcome: Outcome) {
+  claim if outcome.errors.is_empty() {
+    last last_copies.find(_, _, own) returned spared and are_deleted(own, spared)
+  }
+
+  spared = last_copies.find(folder, shot, files)
   for path, reason in spared {
     outcome.kept.push(path)
     match reason {
@@ -108,8 +133,8 @@ fn delete_files(folder: io.Folder, shot: Shot, found: Listing, edit outcome: Out
     }
   }
 
-  for done, file in found.files {
-    invariant if outcome.errors.is_empty() { are_deleted(found.files[..done], spared) }
+  for done, file in files {
+    invariant if outcome.errors.is_empty() { are_deleted(files[..done], spared) }
 
     if spared.has(file.path) { continue }
     folder.remove(file.path, durable: false) catch e {

@@ -245,6 +245,27 @@ test "a shot.json beside a pictures folder makes a shot, even a damaged one" wit
   })
 }
 
+test "a shot is left whole even if part of it can't be looked up or listed" with scenarios {
+  (name, exit_code) = each(("shot.json", 3), ("pictures", 3), ("notes", 0), ("takes", 0))
+  with_shot(() => {
+    for path in ["shot.json", "pictures/a", "notes", "takes/b"] {
+      write_file("s/strays/1/{path}", "x")
+    }
+
+    write_file("s/strays/junk", "x")
+    if name == "takes" {
+      by_hand(() => file_details.chmod("s/strays/1/takes", 0))
+    } else {
+      main_host().edit_disk(disk => { disk.denied = ["s/strays/1/{name}"] })
+    }
+
+    outcome = run_command("s clean")
+    expect outcome.exit_code == exit_code and outcome.stdout.ends_with("deleted 1 stray file\n")
+    expect outcome.stderr.contains("s/strays/1/{name}: access is denied")
+    expect names_in("s/strays") == ["1"] and names_in("s/strays/1").size == 4
+  })
+}
+
 table Name | text: Str {
   manifest | "shot.json"
   pictures | "pictures"

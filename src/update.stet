@@ -12,6 +12,7 @@ import ./playback { Playback }
 import ./report
 import ./rules
 import ./shots { FileType, Shot }
+import ./strays
 
 // Each publication syncs the disk and rewrites shot.json, so a long shot gets larger batches.
 const min_batch_size = 48
@@ -32,7 +33,12 @@ pub data Job { path: Path, is_deferred: Bool }
 pub fn create(path: Path, file_type: FileType) {
   folder = io.Folder.open_or_create(path)
   _lock = folder.lock()
-  for at, name in [manifest.file_name, pictures.folder_name, playback.folder_name] {
+  for at, name in [
+    manifest.file_name,
+    pictures.folder_name,
+    playback.folder_name,
+    strays.folder_name,
+  ] {
     invariant at == 0 or io.Folder.exists(_, manifest.file_name) returned false
 
     if folder.exists(name) { fail Occupied { path: folder.name_of(name) } }
