@@ -82,6 +82,30 @@ test "a frame that's the last link to its picture is set aside, and restores it"
   })
 }
 
+test "a killed update's link that's the last copy of a picture is set aside" with scenarios {
+  with_shot(() => {
+    _ = conform("capture a.jpg --on 4 --defer")
+    _ = conform("capture b.jpg --on 2 --defer")
+    link_b(".next-frame")
+    remove(picture_b)
+    outcome = run_command("s sync")
+    expect outcome.stdout
+      == "edit 2 (capture): 6 frames\nmoved 1 stray file to strays/1\nlinked 4, removed 0\n"
+    expect outcome.exit_code == 4 and outcome.stderr.contains("missing")
+
+    cleaned = run_command("s clean")
+    expect cleaned.exit_code == 0
+      and cleaned.stdout == "kept strays/1/.next-frame\ndeleted 0 stray files\n"
+
+    // It needs the shot's extension before an edit takes it.
+    expect run_command("s reshoot 5-6 s/strays/1/.next-frame").exit_code == 1
+    write_file("kept.jpg", studio.read_link("s/strays/1/.next-frame"))
+    expect conform("reshoot 5-6 kept.jpg")
+      == "edit 3 (reshoot 5-6): 6 frames\nlinked 2, removed 0\n"
+    expect audit() == finished("aaaabb")
+  })
+}
+
 test "an altered picture's frames aren't ready until it's captured again" with scenarios {
   is_decay = each(false, true)
   with_shot(() => {
