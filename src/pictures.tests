@@ -309,6 +309,37 @@ test "a run doesn't trust a picture that a killed restore left unsynced" with sc
   })
 }
 
+// Whether any file of the shot's holds picture b, whatever its name.
+fn has_b() -> Bool {
+  main_host().run_function(() => {
+    {
+      shot = io.Folder.open_to_read("s")
+      shot
+        .walk("", _ => true)
+        .any(entry => entry.stat.kind == :file and shot.read_text(entry.name) == "b")
+    } catch e {
+      panic("{e}")
+    }
+  })
+}
+
+test "wherever an update is killed, no command deletes what's left of a lost picture"
+    with scenarios {
+  (killed, next) = (each("reshoot 2 b.jpg", "sync"), each("sync", "cut 2"))
+  operation = each(1..=more_operations_than_a_restore)
+  with_shot(() => {
+    _ = conform("capture a.jpg b.jpg --defer")
+    if killed != "sync" { remove(picture_b) }
+    if kill_at(operation, killed) { expect operation < more_operations_than_a_restore }
+    remove(picture_b)
+    had_b = has_b()
+    for command in [next, "verify", "clean"] {
+      _ = run_command("s {command}")
+      expect has_b() == had_b
+    }
+  })
+}
+
 // Copies picture b back from a backup, as `cp` does, with no sync.
 fn put_b_back() {
   main_host().run_function(() => {

@@ -146,6 +146,16 @@ fn conform(folder: io.Folder, take shot: Shot, is_deferred: Bool) {
     path == ".next-frame" or path.starts_with("playback/")
   }
 
+  // Apart from a wrong frame, it only deletes what it has just found to be a link to a sound
+  // picture.
+  claim before io.Folder.remove(_, path, _) {
+    path.starts_with("playback/")
+      or (last pictures.take_synced_stock returned sound
+        and last io.Folder.stat(_, at) returned some(file)
+        and at == path
+        and sound.picture_at(file) is not none)
+  }
+
   // An update that's neither deferred nor cut short leaves the sequence finished.
   claim if succeeds and not is_deferred {
     last manifest.save(_, saved) returned _ and saved.finished
