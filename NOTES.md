@@ -4,7 +4,8 @@
 None.
 
 ## Rules that must always hold
-1. A picture that I captured is never altered or lost, even once no frame uses it.
+1. A picture that I captured is never altered or lost, even once no frame uses it. No command
+   deletes its last copy, even after a kill.
 2. Every frame that's marked ready shows what my current edit says, whenever the tool is killed or
    the power fails.
 3. A sequence that's marked finished has no gaps and no leftover files.
@@ -56,6 +57,10 @@ None.
   ready until `verify` reads it. `clean` may read it too, but changes no marks.
 - The frames of a missing, altered or unreadable picture aren't ready, and the rest are still
   updated. Capturing the same bytes again restores it, and so does a later run that can read it.
+- A .next-frame that's a link to an altered or unreadable picture goes to strays/ too. If playback/
+  also has a file of that name, each gets its own numbered folder, and its own `moved` line.
+- The hidden draft that a killed capture or restore leaves in pictures/ is deleted by the next edit
+  that finds no picture missing, altered or unreadable.
 - A shot that's copied without its hard links gets new ones, and its old frames go to strays/.
 - If a listed picture is missing, altered or unreadable in pictures/, `clean` keeps the first stray
   that has its bytes, whatever its name, even if no frame uses it or playback/ has it too. If it

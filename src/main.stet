@@ -42,6 +42,9 @@ claim never uses playback.Playback.prepare except [update.conform]
 claim never uses io.Folder.remove_folder_if_empty except [cleanup.clean]
 claim never uses cleanup.clean except [commands.run]
 
+// A draft is only deleted under the claim on `clear_drafts`.
+claim never uses file_changes.remove_temps except [pictures.clear_drafts]
+
 // Only `init` takes the playback folder for empty without listing it.
 claim never uses playback.Playback.new except [playback.survey, update.create]
 
@@ -86,7 +89,9 @@ claim before io.Folder.rename(_, from, to, _, _) {
 claim before io.Folder.rename_new(_, from, to, _, into) {
   to.starts_with("strays/")
     and into is none
-    and (from.starts_with("playback/") or last pictures.is_intact(path: from) returned false)
+    and (from == ".next-frame"
+      or from.starts_with("playback/")
+      or last pictures.is_intact(path: from) returned false)
 }
 
 // A new picture is read-only.

@@ -2,7 +2,9 @@
 // because capture software may write its next picture over that.
 import cli
 import codec
+import file_changes
 import file_details
+import file_trees
 import io
 import sha256
 import ./edits { PictureId }
@@ -215,6 +217,19 @@ pub fn keep(folder: io.Folder, shot: Shot, sources: [cli.File], ids: [PictureId]
     if folder.exists(path) { strays.set_aside(folder, [path]) }
     folder.save_new(path, contents, mode: read_only)
   }
+}
+
+// Deletes the hidden drafts of killed saves. One from a restore may be its picture's last copy, so
+// they stay while any of the `listed` pictures is lost.
+pub fn clear_drafts(folder: io.Folder, path: Path, shot: Shot, listed: [PictureId]) {
+  claim before file_changes.remove_temps(_) {
+    last take_stock returned stock and listed.all(id => stock.has(id))
+  }
+
+  if not folder.list_names(folder_name).any(name => file_trees.is_unfinished(name)) { return }
+  var checked = copy shot
+  stock = take_stock(folder, edit checked)
+  if listed.all(id => stock.has(id)) { _ = file_changes.remove_temps("{path}/{folder_name}") }
 }
 
 pub fn sync(folder: io.Folder) { folder.sync(folder_name) }

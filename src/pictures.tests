@@ -106,6 +106,23 @@ test "a killed update's link that's the last copy of a picture is set aside" wit
   })
 }
 
+test "what's at .next-frame is counted with the other strays, unless it's a spare link"
+    with scenarios {
+  (is_spare, other, moved) = each(
+    (true, "x", "moved 1 stray file to strays/1\n"),
+    (false, "x", "moved 2 stray files to strays/1\n"),
+    (false, ".next-frame", "moved 1 stray file to strays/1\nmoved 1 stray file to strays/2\n"),
+  )
+  with_shot(() => {
+    _ = conform("capture a.jpg b.jpg")
+    if is_spare { link_b(".next-frame") } else { write_file("s/.next-frame", "b") }
+    write_file("s/playback/{other}", "x")
+    expect conform("sync") == "edit 1 (capture): 2 frames\n{moved}linked 0, removed 0\n"
+    expect (read_file("s/strays/1/.next-frame") == "b") == not is_spare
+    expect not names_in("s").has(".next-frame") and audit() == finished("ab")
+  })
+}
+
 test "an altered picture's frames aren't ready until it's captured again" with scenarios {
   is_decay = each(false, true)
   with_shot(() => {
@@ -337,6 +354,29 @@ test "wherever an update is killed, no command deletes what's left of a lost pic
       _ = run_command("s {command}")
       expect has_b() == had_b
     }
+  })
+}
+
+test "whatever fails, a last copy at .next-frame isn't lost" with scenarios {
+  with_shot(() => {
+    _ = conform("capture a.jpg b.jpg --defer")
+    link_b(".next-frame")
+    _ = conform("sync --defer")  // This syncs the link, which a power cut would otherwise take.
+    remove(picture_b)
+    _ = simulate(() => run_command("s sync"))
+    expect run_command("s sync").exit_code == 4
+    power_loss()
+    expect has_b()
+  })
+}
+
+test "the draft of a killed capture is deleted once no picture is lost" with scenarios {
+  operation = each(1..=more_operations_than_a_restore)
+  with_shot(() => {
+    _ = conform("capture a.jpg")
+    if kill_at(operation, "capture b.jpg") { expect operation < more_operations_than_a_restore }
+    _ = conform("capture c.jpg")
+    expect names_in("s/pictures").all(name => name.ends_with(".jpg"))
   })
 }
 

@@ -74,16 +74,34 @@ pub fn survey(folder: io.Folder, shot: Shot, stock: Stock) -> Playback {
   found
 }
 
-// Clears the way for new links.
-pub fn Playback.prepare(edit self, folder: io.Folder) {
+// Clears the way for new links. The one that a killed update left may be a picture's last copy.
+pub fn Playback.prepare(edit self, folder: io.Folder, stock: Stock) {
   claim before io.Folder.remove(_, path, _) { path == staged_link }
-  claim before strays.set_aside(_, paths) { paths == old @foreign }
-  claim if succeeds { strays.set_aside returned _ and @foreign.is_empty() }
+  claim before strays.set_aside(_, paths) {
+    paths.all(path => path == staged_link or (old @foreign).has(path))
+  }
+
+  claim if succeeds {
+    last strays.set_aside(_, paths) returned _
+      and (old @foreign).all(path => paths.has(path))
+      and @foreign.is_empty()
+  }
+
   claim identical(@links, old @links)
 
   folder.make_folders(folder_name)
-  folder.remove(staged_link, durable: false)
-  strays.set_aside(folder, @foreign)
+  var in_the_way = copy @foreign
+  if folder.stat(staged_link) is some(file) {
+    if stock.picture_at(file) is not none {
+      folder.remove(staged_link, durable: false)
+    } else if @foreign.has("{folder_name}/{staged_link}") {
+      strays.set_aside(folder, [staged_link])  // Both keep their name, so they need a folder each.
+    } else {
+      in_the_way.push(staged_link)
+    }
+  }
+
+  strays.set_aside(folder, in_the_way)
   @foreign.clear()
 }
 

@@ -1,6 +1,5 @@
 // Every change to a shot's folder starts here, apart from `clean`.
 import cli
-import file_changes
 import io
 import unix { FileControl }
 import ./edits { PictureId }
@@ -69,13 +68,14 @@ pub fn Job.change(
   folder = io.Folder.open_to_edit(@path)
   _lock = folder.lock()
   var shot = manifest.load(folder).shot
+  listed = shot.picture_ids()
   ids = shot.register(sources.map(source => pictures.identify(source, shot.file_type)))
   shot.perform(choose(shot, ids)) catch history.Damage(e) {
     fail manifest.damaged(folder, e.reason)
   }
 
   folder.make_folders(pictures.folder_name)
-  _ = file_changes.remove_temps("{@path}/{pictures.folder_name}")
+  pictures.clear_drafts(folder, @path, shot, listed)
   pictures.keep(folder, shot, sources, ids)
   conform(folder, shot, @is_deferred)
 }
@@ -133,7 +133,7 @@ fn conform(folder: io.Folder, take shot: Shot, is_deferred: Bool) {
   claim before manifest.save(_, now) { pictures.are_synced(old shot, now.shot) }
 
   // No link is touched until the new edit's marks have replaced the old ones.
-  claim before Playback.prepare(_, _) { publish returned _ }
+  claim before Playback.prepare(_, _, _) { publish returned _ }
   claim before Playback.link(_, _, _, _) { publish returned _ }
   claim before Playback.unlink(_, _, _, _) { publish returned _ }
 
@@ -214,7 +214,7 @@ fn relink(folder: io.Folder, shot: Shot, stock: pictures.Stock, edit shown: Play
     every j in i + 1..stale.size { stale[i] < stale[j] }
   }
 
-  shown.prepare(folder)
+  shown.prepare(folder, stock)
   unlink_each(folder, shot, edit shown, leftovers)
 
   batch_size = max(min_batch_size, frames.size.ceil_div(max_batches))
