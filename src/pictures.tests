@@ -200,6 +200,43 @@ test "a picture that can't be read isn't ready, and doesn't hide an altered one"
   })
 }
 
+// From now on, the disk fails to look up just these files of the shot's.
+fn break_lookups(paths: [Str]) {
+  main_host().edit_disk(disk => { disk.denied = paths.map(path => "s/{path}") })
+}
+
+test "a picture that can't be looked up counts as unreadable" with scenarios {
+  with_shot(() => {
+    _ = conform("capture b.jpg a.jpg --on 2")
+    first = "pictures/000001-3e23e8160039594a.jpg"
+    break_lookups([first])
+    expect run_command("s verify") == stopped(3, "failed: missing, altered or unreadable: {first}")
+    expect audits.read_shot().ready == [3, 4]
+    expect conform("status").ends_with("ready: 3-4\nnot ready: 1-2\nunfinished: run sync\n")
+    expect run_command("s capture c.jpg").exit_code == 4
+    expect audit(lost: "b").ready_count == 3
+    _ = conform("cut 1-2")
+    expect audit(lost: "b") == finished("aac")
+  })
+}
+
+test "a file in playback/ that can't be looked up is left, and named" with scenarios {
+  with_shot(() => {
+    _ = conform("capture a.jpg b.jpg")
+    break_lookups(["playback/000001.jpg"])
+    expect run_command("s reshoot 1-2 c.jpg") == scenarios.CommandResult {
+      exit_code: 4,
+      stdout: "edit 2 (reshoot 1-2): 2 frames\nlinked 1, removed 0\n",
+      stderr: "conform: unfinished: s/playback/000001.jpg: access is denied. "
+        + "The edit is saved: mend that, and run sync\n",
+    }
+
+    expect audits.read_shot().ready == [2] and not audit().is_finished
+    break_lookups([])
+    expect contents_of("s/playback") == "ac"
+  })
+}
+
 test "a read error means that a picture isn't intact"
     with Fs, Disk, FileInfo, FileControl = FakeDisk.new() {
   Fs.files["s/a.jpg"] = ['a']

@@ -1,0 +1,51 @@
+#!/usr/bin/env python3
+"""Has the real disk give EIO on every call that names certain files, as a damaged inode does."""
+import json
+import os
+import subprocess
+import sys
+from pathlib import Path
+
+if subprocess.run("strace -o /dev/null true", shell=True, capture_output=True).returncode != 0:
+    Path(os.environ["SKIP_FILE"]).write_text("it needs strace")
+    sys.exit()
+
+
+def conform(command, bad=()):
+    """The tool names a file from the shot's folder, or from the folder that it's in."""
+    faults = [f"-P{name}" for path in bad for name in (path, os.path.basename(path))]
+    strace = ["strace", "-f", "-o", "/dev/null", *faults, "-e", "inject=%file:error=EIO"]
+    words = [os.environ["PROGRAM"], "s", *command.split()]
+    return subprocess.run((strace if bad else []) + words, capture_output=True, text=True)
+
+
+def marks():
+    saved = json.loads(Path("s/shot.json").read_text())
+    return [(span["first"], span["last"]) for span in saved["ready"]], saved["finished"]
+
+
+def shown():
+    return "".join(path.read_text() for path in sorted(Path("s/playback").iterdir()))
+
+
+for letter in "abc":
+    Path(f"{letter}.jpg").write_text(letter)
+conform("init")
+conform("capture a.jpg b.jpg --on 2")
+bad = ["pictures/000001-ca978112ca1bbdca.jpg", "playback/000001.jpg", "playback/000002.jpg"]
+
+outcome = conform("verify", bad)
+assert outcome.returncode == 3 and f"unreadable: {bad[0]}" in outcome.stderr, outcome
+assert marks() == ([(3, 4)], False)
+assert "ready: 3-4\nnot ready: 1-2\n" in conform("status", bad).stdout
+
+outcome = conform("capture c.jpg", bad)
+assert outcome.returncode == 4 and all(path in outcome.stderr for path in bad), outcome
+assert marks() == ([(3, 5)], False) and shown() == "aabbc"
+
+outcome = conform("cut 1-2", bad)
+assert outcome.returncode == 4 and all(path in outcome.stderr for path in bad[1:]), outcome
+assert marks() == ([(3, 3)], False) and shown() == "aac"
+
+assert conform("sync").returncode == 0
+assert marks() == ([(1, 3)], True) and shown() == "bbc"
