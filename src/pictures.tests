@@ -237,6 +237,67 @@ test "a file in playback/ that can't be looked up is left, and named" with scena
   })
 }
 
+// Each kind of file that a command may meet in the shot "aabb", and the picture that it is.
+table Spot | path: Str                              | letter: Str = "" {
+  picture  | "pictures/000002-3e23e8160039594a.jpg" | "b"
+  draft    | "pictures/.000009-0.jpg.0123456789abcdef.saving~"
+  frame_1  | "playback/000001.jpg"
+  frame_4  | "playback/000004.jpg"
+  frame_5  | "playback/000005.jpg"
+  junk     | "playback/Thumbs.db"
+  staged   | ".next-frame"
+  stray    | "strays/1"
+}
+
+test "whichever files can't be looked up, they're left as they are, and just the rest get ready"
+    with scenarios {
+  bad = [each(Spot.all), each(Spot.all)]
+  (command, letters) = each(
+    ("sync", "aabb"),
+    ("capture c.jpg b.jpg", "aabbcb"),
+    ("move 1-2 3", "bbaa"),
+    ("cut 1", "abb"),
+    ("undo", ""),
+  )
+  if Int(bad[0]) > Int(bad[1]) { return }
+  with_shot(() => {
+    _ = conform("capture a.jpg b.jpg --on 2")
+    for spot in [Spot.draft, :frame_5, :junk, :staged, :stray] { write_file("s/{spot.path}", "x") }
+    before = bad.map(spot => studio.read_link(system.any_path("s/{spot.path}")))
+    paths = bad.map(spot => spot.path)
+    break_lookups(paths)
+
+    expect run_command("s verify").exit_code == if bad.has(:picture) { 3 } else { 0 }
+    expect audits.read_shot().ready == sound_frames("aabb", bad)
+    expect conform("status").ends_with("unfinished: run sync\n")
+
+    outcome = run_command("s {command}")
+    in_the_way = bad.filter(spot => {
+      spot.path.starts_with("playback/") or (spot == :picture and letters.contains("b"))
+    })
+
+    expect outcome.exit_code == if in_the_way.is_empty() { 0 } else { 4 }
+    expect in_the_way.all(spot => outcome.stderr.contains(spot.path))
+    expect audits.read_shot().ready == sound_frames(letters, bad)
+
+    break_lookups([])
+    state = audit()
+    expect state.letters == letters and state.is_finished == in_the_way.is_empty()
+    expect bad.map(spot => studio.read_link(system.any_path("s/{spot.path}"))) == before
+    _ = conform("sync")
+    expect audit() == finished(letters)
+  })
+}
+
+// The frames of an edit whose picture and file can both be looked up.
+fn sound_frames(letters: Str, bad: [Spot]) -> List<Int> {
+  List.filled_by(letters.size, at => at + 1).filter(frame => {
+    bad.all(spot => {
+      spot.letter != letters[frame - 1..frame] and spot.path != "playback/{frame.zero_pad(6)}.jpg"
+    })
+  })
+}
+
 test "a read error means that a picture isn't intact"
     with Fs, Disk, FileInfo, FileControl = FakeDisk.new() {
   Fs.files["s/a.jpg"] = ['a']
