@@ -20,6 +20,8 @@ None.
 9. Going back never moves a pinned frame.
 10. `clean` deletes nothing outside the strays folder, and nothing of another shot's.
 11. No other command deletes a stray.
+12. A file that the disk can't look up is never marked ready by an update or `verify`, and doesn't
+    hold up the other frames.
 
 ## Other rules
 - Files with the same bytes are one picture. The file that was captured is left where it is.
@@ -57,6 +59,12 @@ None.
   ready until `verify` reads it. `clean` may read it too, but changes no marks.
 - The frames of a missing, altered or unreadable picture aren't ready, and the rest are still
   updated. Capturing the same bytes again restores it, and so does a later run that can read it.
+- A lookup counts as failed if the disk reports an error or denies access. Capturing such a
+  picture's bytes again only restores it if the disk lets its file be moved to strays/. If not, the
+  command says so, and saves the edit all the same.
+- A file in playback/ that can't be looked up doesn't fail `verify`, `status` or a deferred edit.
+- A .next-frame that can't be looked up is left, and named on standard error. The update can still
+  finish, but each wrong frame is missing for a moment before it's linked again.
 - A .next-frame that's a link to an altered or unreadable picture goes to strays/ too. If playback/
   also has a file of that name, each gets its own numbered folder, and its own `moved` line.
 - The hidden draft that a killed capture or restore leaves in pictures/ is deleted by the next edit

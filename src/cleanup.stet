@@ -4,6 +4,7 @@ import printf
 import ./last_copies
 import ./manifest
 import ./other_shots { OtherShot, may_be_of_shot }
+import ./report
 import ./shots { Shot }
 import ./strays { Listing, Stray }
 
@@ -156,10 +157,7 @@ fn finish_folder(folder: io.Folder, found: Listing, path: Str) {
 }
 
 fn Outcome.print(self) {
-  for line in @advice + @errors.map(e => e.unquoted()) {
-    io.print_error("conform: {printf.replace_control_chars(line)}")
-  }
-
+  for line in @advice + @errors.map(e => e.unquoted()) { report.warn(line) }
   for path in @kept.sorted() { Console.print("kept {printf.replace_control_chars(path)}") }
   Console.print("deleted {@deleted.with_noun("stray file", "stray files")}")
 }

@@ -71,8 +71,9 @@ pub fn run(path: Path, command: Command, is_deferred: Bool) {
   claim before manifest.save(_, now) {
     every manifest.load(_) returned was {
       now.shot.pictures.size == was.shot.pictures.size
-        or any pictures.keep(_, shot, _, ids) returned _ {
+        or any pictures.keep(_, shot, _, ids, listed) returned _ {
           rules.is_same_edit(shot, now.shot)
+            and listed.all(id => Int(id) <= was.shot.pictures.size)
             and every at in was.shot.pictures.size..shot.pictures.size {
               ids.has(edits.PictureId(at + 1))
             }

@@ -3,7 +3,6 @@ import cli
 import file_changes
 import file_details
 import io
-import printf
 import unix
 import ./cleanup
 import ./command_line { Options }
@@ -13,6 +12,7 @@ import ./history
 import ./manifest
 import ./pictures
 import ./playback
+import ./report
 import ./strays
 import ./timeline { Refusal }
 import ./update
@@ -106,7 +106,7 @@ table Exit   | code: u8 {
 }
 
 fn stop(exit: Exit, message: Str) -> u8 {
-  io.print_error("conform: {exit.name}: {printf.replace_control_chars(message)}")
+  report.warn("{exit.name}: {message}")
   exit.code
 }
 

@@ -75,7 +75,7 @@ pub spec fn is_confirmed(saved: Manifest, shown: Playback, confirmed: Manifest) 
   frames = saved.shot.timeline.frames
   confirmed.shot == saved.shot
     and confirmed.finished
-      == (saved.finished and shown.foreign.is_empty() and plan.is_complete(frames, shown.links))
+      == (saved.finished and shown.has_only_links() and plan.is_complete(frames, shown.links))
     and every frame: Int {
       confirmed.marks(frame) == (saved.marks(frame) and plan.matches(frames, shown.links, frame))
     }
@@ -115,10 +115,11 @@ pub fn describe(shot: Shot, shown: Playback) -> Manifest {
   claim result.ready == plan.ready(shot.timeline.frames, shown.links)
   claim result.shot == shot
   claim result.finished
-    == (shown.foreign.is_empty() and plan.is_complete(shot.timeline.frames, shown.links))
+    == (shown.has_only_links() and plan.is_complete(shot.timeline.frames, shown.links))
 
   frames = shot.timeline.frames
-  finished = shown.foreign.is_empty() and plan.is_finished(frames, shown.links)
+  finished =
+    shown.foreign.is_empty() and shown.unknown.is_empty() and plan.is_finished(frames, shown.links)
   Manifest { finished, ready: plan.ready(frames, shown.links), shot }
 }
 

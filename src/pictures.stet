@@ -8,6 +8,7 @@ import file_trees
 import io
 import sha256
 import ./edits { PictureId }
+import ./report
 import ./shots { Digest, FileType, Picture, Shot, Stamp }
 import ./strays
 
@@ -101,7 +102,7 @@ pub fn take_stock(folder: io.Folder, edit shot: Shot) -> Stock {
     path = path_of(shot, id)
     edit picture = shot.pictures[at]
     checked = picture.checked.take()
-    file = folder.stat(path) else continue
+    file = look_up(folder, path) else continue
     stamp = Stamp { size: file.size, modified: file.modified, inode: file.inode }
     if checked != stamp and not is_intact(folder, path, picture.sha256) { continue }
     picture.checked = stamp
@@ -142,13 +143,14 @@ pub fn is_intact(folder: io.Folder, path: Str, digest: Str) -> Bool {
     }
   }
 
-  // It only answers without reading the file if there's no file to read.
+  // It only answers without reading the file if it can't find a file to read.
   claim if succeeds {
     io.Folder.read(path: path) called
+      or io.Folder.stat(path: path) failed
       or any io.Folder.stat(_, at) returned found { at == path and found?.kind != :file }
   }
 
-  if folder.stat(path)?.kind != :file { return false }
+  if look_up(folder, path)?.kind != :file { return false }
 
   // `status` takes no lock, so a restore may have set the file aside since. :other is a bad sector.
   contents = folder.read(path) catch io.Error { reason: :missing | :denied | :other, .. } {
@@ -156,6 +158,11 @@ pub fn is_intact(folder: io.Folder, path: Str, digest: Str) -> Bool {
   }
 
   digest_of(contents) == digest
+}
+
+// A picture that can't be looked up counts as unreadable. :other is a damaged inode.
+fn look_up(folder: io.Folder, path: Str) -> io.Stat? {
+  folder.stat(path) catch io.Error { reason: :denied | :other, .. } { none }
 }
 
 // The digest is in the name so that a picture left by a killed capture, whose number was never
@@ -178,14 +185,23 @@ pub fn identify(source: cli.File, file_type: FileType) -> Picture {
 }
 
 // Copies in each source as the picture at the same place in `ids`. That also restores a picture
-// that's missing, altered or unreadable. They're all durable after `sync`.
-pub fn keep(folder: io.Folder, shot: Shot, sources: [cli.File], ids: [PictureId]) {
+// that's missing, altered or unreadable. They're all durable after `sync`. `listed` has the
+// pictures that shot.json has already.
+pub fn keep(
+  folder: io.Folder,
+  shot: Shot,
+  sources: [cli.File],
+  ids: [PictureId],
+  listed: [PictureId],
+) {
   require sources.size == ids.size
 
-  // Each picture's file is found right, or else is written with bytes that have its digest.
+  // Each picture's file is found right, or else is written with bytes that have its digest. Only
+  // one that's listed already, and can't be looked up, may stay lost.
   claim if succeeds {
     every id in ids {
       is_intact(_, path_of(shot, id), shot.picture(id).sha256) returned true
+        or (listed.has(id) and io.Folder.exists(path: path_of(shot, id)) failed)
         or io.Folder.save_new(path: path_of(shot, id)) returned _
     }
   }
@@ -214,9 +230,24 @@ pub fn keep(folder: io.Folder, shot: Shot, sources: [cli.File], ids: [PictureId]
     if is_intact(folder, path, digest) { continue }
     contents = read_source(sources[at])
     if digest_of(contents) != digest { fail io.error(sources[at].path(), :changed) }
-    if folder.exists(path) { strays.set_aside(folder, [path]) }
-    folder.save_new(path, contents, mode: read_only)
+    is_taken = folder.exists(path) catch e {
+      if not listed.has(id) { fail e }
+
+      // The disk may not let such a file be moved either, and that mustn't stop the edit.
+      write(folder, path, contents, is_taken: true) catch cause {
+        report.warn("{path} isn't restored: {cause.unquoted()}")
+      }
+
+      continue
+    }
+
+    write(folder, path, contents, is_taken)
   }
+}
+
+fn write(folder: io.Folder, path: Str, contents: [u8], is_taken: Bool) {
+  if is_taken { strays.set_aside(folder, [path]) }
+  folder.save_new(path, contents, mode: read_only)
 }
 
 // Deletes the hidden drafts of killed saves. One from a restore may be its picture's last copy, so

@@ -350,8 +350,15 @@ fn is_set_aside(letter: Str) -> Bool {
   names_in("s/strays").any(number => contents_of("s/strays/{number}").contains(letter))
 }
 
-// An error that passes looks just like a bad sector, so each may cost one picture its marks.
-fn read_errors() -> Int { Fs.read.calls.count(call => call.result is :failed(:other)) }
+// An error that passes looks just like a bad sector or inode, so each may cost one picture its
+// marks.
+fn read_errors() -> Int {
+  Fs.read.calls.count(call => call.result is :failed(:other)) + FileInfo.stat.calls.count(call => {
+    call.result is :failed(:other)
+      and call.args.at is :below(_, path)
+      and path.starts_with("pictures/")
+  })
+}
 
 test "whatever fails, verify leaves a sound shot as it was, but for what it can't read"
     with scenarios {

@@ -4,6 +4,7 @@ import io
 import ./edits { PictureId }
 import ./pictures { Stock }
 import ./plan { Links }
+import ./report
 import ./shots { Shot }
 import ./spans
 import ./strays
@@ -22,12 +23,26 @@ pub TooManyLinks is Shown {
   }
 }
 
-// `foreign` has the path of everything that isn't a numbered link to a picture in stock.
-pub type Playback { pub readonly links: Links, pub readonly foreign: List<Text> }
+// The files that the disk couldn't look up, with the message for each one's path.
+pub type Unknown = Map<Text, Text>
+
+// `foreign` has the path of everything else that isn't a numbered link to a picture in stock.
+pub type Playback {
+  pub readonly links: Links,
+  pub readonly foreign: List<Text>,
+  pub readonly unknown: Unknown,
+}
   claim every path in @foreign { path.starts_with("playback/") }
   claim every frame, _ in @links { frame >= 1 }
 
-pub fn Playback.new() -> Playback { Playback { links: Map(), foreign: [] } }
+pub fn Playback.new() -> Playback { Playback { links: Map(), foreign: [], unknown: Map() } }
+
+pub spec fn Playback.has_only_links(self) -> Bool { @foreign.is_empty() and @unknown.is_empty() }
+
+// Nothing may take the place of a file that couldn't be looked up.
+pub fn Playback.is_blocked(self, shot: Shot, frame: Int) -> Bool {
+  not @unknown.is_empty() and @unknown.has(path_of(shot, frame))
+}
 
 spec fn is_link(entry: io.Entry, shot: Shot, stock: Stock, frame: Int, id: PictureId) -> Bool {
   "{folder_name}/{entry.name}" == path_of(shot, frame) and stock.picture_at(entry.stat) == id
@@ -47,17 +62,13 @@ spec fn Playback.accounts_for(self, entries: [io.Entry], shot: Shot, stock: Stoc
 pub fn survey(folder: io.Folder, shot: Shot, stock: Stock) -> Playback {
   // Each link that it reports was listed, and all else that was listed is foreign.
   claim if succeeds {
-    if io.Folder.list returned _ {
-      last io.Folder.list(_, listed) returned entries
-        and listed == folder_name
-        and result.accounts_for(entries, shot, stock)
-    } else {
-      result.links.is_empty()
-    }
+    last list returned listed
+      and result.accounts_for(listed.entries, shot, stock)
+      and result.unknown == listed.unknown
   }
 
-  var found = Playback.new()
-  entries = folder.list(folder_name) catch io.Error { reason: :missing, .. } { [] }
+  Listing { entries, unknown } = list(folder)
+  var found = Playback { ..Playback.new(), unknown }
   for done, entry in entries {
     invariant found.accounts_for(entries[..done], shot, stock)
 
@@ -74,9 +85,72 @@ pub fn survey(folder: io.Folder, shot: Shot, stock: Stock) -> Playback {
   found
 }
 
-// Clears the way for new links. The one that a killed update left may be a picture's last copy.
-pub fn Playback.prepare(edit self, folder: io.Folder, stock: Stock) {
-  claim before io.Folder.remove(_, path, _) { path == staged_link }
+data Listing { entries: List<io.Entry> = [], unknown: Unknown = Map() }
+
+fn list(folder: io.Folder) -> Listing {
+  claim if succeeds {
+    if io.Folder.list returned _ {
+      last io.Folder.list(_, listed) returned entries
+        and listed == folder_name
+        and result.entries == entries
+    } else if look_up_each called {
+      last look_up_each returned listed and identical(result, listed)
+    } else {
+      result.entries.is_empty()
+    }
+  }
+
+  entries = folder.list(folder_name) catch e {
+    if e.reason is :missing { return Listing {} }
+    if e.reason is :denied | :other { return look_up_each(folder.subfolder(folder_name)) }
+    fail e
+  }
+
+  Listing { entries }
+}
+
+// `Folder.list` gives up on a whole folder for one name that fails.
+fn look_up_each(playback: io.Folder) -> Listing {
+  // Each entry was looked up, and each name that couldn't be is reported.
+  claim if succeeds {
+    every entry in result.entries {
+      any io.Folder.stat(_, name) returned some(stat) { name == entry.name and stat == entry.stat }
+    }
+  }
+
+  claim if succeeds {
+    last io.Folder.list_names returned names and every name in names {
+      result.entries.any(entry => entry.name == name)
+        or result.unknown.has("{folder_name}/{name}")
+        or io.Folder.stat(_, name) returned none
+    }
+  }
+
+  var found = Listing {}
+  for name in playback.list_names() {
+    entry = playback.stat(name) catch e {
+      if e.reason is not :denied | :other { fail e }
+      found.unknown["{folder_name}/{name}"] = e.unquoted()
+      continue
+    }
+
+    if entry is some(stat) { found.entries.push(io.Entry { name, stat }) }
+  }
+
+  found
+}
+
+// The file has just been found to be a link to a sound picture.
+pub spec fn is_spare(stock: Stock, path: Str) -> Bool {
+  last io.Folder.stat(_, at) returned some(file)
+    and at == path
+    and stock.picture_at(file) is not none
+}
+
+// Clears the way for new links. The one that a killed update left may be a picture's last copy, so
+// if that can't be looked up, it stays, and this returns false: no link can be staged.
+pub fn Playback.prepare(edit self, folder: io.Folder, stock: Stock) -> Bool {
+  claim before io.Folder.remove(_, path, _) { path == staged_link and is_spare(stock, path) }
   claim before strays.set_aside(_, paths) {
     paths.all(path => path == staged_link or (old @foreign).has(path))
   }
@@ -87,11 +161,18 @@ pub fn Playback.prepare(edit self, folder: io.Folder, stock: Stock) {
       and @foreign.is_empty()
   }
 
-  claim identical(@links, old @links)
+  claim identical(@links, old @links) and identical(@unknown, old @unknown)
 
   folder.make_folders(folder_name)
-  var in_the_way = copy @foreign
-  if folder.stat(staged_link) is some(file) {
+  var in_the_way = copy @foreign, can_stage = true
+  left = folder.stat(staged_link) catch e {
+    if e.reason is not :denied | :other { fail e }
+    report.warn("{e.unquoted()}, so it's left as it is")
+    can_stage = false
+    none
+  }
+
+  if left is some(file) {
     if stock.picture_at(file) is not none {
       folder.remove(staged_link, durable: false)
     } else if @foreign.has("{folder_name}/{staged_link}") {
@@ -103,27 +184,30 @@ pub fn Playback.prepare(edit self, folder: io.Folder, stock: Stock) {
 
   strays.set_aside(folder, in_the_way)
   @foreign.clear()
+  can_stage
 }
 
-// Has a frame's file show the picture that the edit puts there. It's durable after `sync`.
-pub fn Playback.link(edit self, folder: io.Folder, shot: Shot, frame: Int) {
+// Has a frame's file show the picture that the edit puts there. It's durable after `sync`. Unless
+// the link is staged, the frame's name has to be free.
+pub fn Playback.link(edit self, folder: io.Folder, shot: Shot, frame: Int, is_staged: Bool) {
   // The frame's file is replaced by a link to its picture, and it's only recorded once that's done.
-  claim before io.Folder.rename(_, from, to, _, _) {
-    to == path_of(shot, frame)
-      and file_details.make_hard_link_in(
-        _,
-        pictures.path_of(shot, shot.timeline.frames[frame - 1]),
-        from,
-      ) returned _
+  claim before file_details.make_hard_link_in(_, from, at) {
+    from == pictures.path_of(shot, shot.timeline.frames[frame - 1])
+      and at == if is_staged { staged_link } else { path_of(shot, frame) }
   }
 
-  claim before file_details.make_hard_link_in(_, _, at) { at == staged_link }
+  claim before io.Folder.rename(_, from, to, _, _) {
+    to == path_of(shot, frame) and file_details.make_hard_link_in(_, _, from) returned _
+  }
+
   claim before io.Folder.rename(_, from, to, _, _) {
     from == staged_link and to.starts_with("playback/")
   }
 
   claim if succeeds {
-    io.Folder.rename returned _ and @links.get(frame) == shot.timeline.frames[frame - 1]
+    (io.Folder.rename returned _
+        or file_details.make_hard_link_in(_, _, path_of(shot, frame)) returned _)
+      and @links.get(frame) == shot.timeline.frames[frame - 1]
   }
 
   claim if fails { @links.get(frame) == (old @links).get(frame) }
@@ -131,29 +215,37 @@ pub fn Playback.link(edit self, folder: io.Folder, shot: Shot, frame: Int) {
     other == frame or @links.get(other) == (old @links).get(other)
   }
 
-  claim @foreign == old @foreign
+  claim @foreign == old @foreign and identical(@unknown, old @unknown)
 
   id = shot.timeline.frames[frame - 1]
   picture = pictures.path_of(shot, id)
-  file_details.make_hard_link_in(folder, picture, staged_link) catch e {
+  path = path_of(shot, frame)
+  file_details.make_hard_link_in(
+    folder,
+    picture,
+    if is_staged { staged_link } else { path },
+  ) catch e {
     // Both names are valid, so :invalid stands for EMLINK.
     if e.reason is :invalid { fail TooManyLinks { id, picture } }
     fail e
   }
 
-  folder.rename(staged_link, path_of(shot, frame), durable: false)
+  if is_staged { folder.rename(staged_link, path, durable: false) }
   @links[frame] = id
 }
 
 // It's durable after `sync`.
 pub fn Playback.unlink(edit self, folder: io.Folder, shot: Shot, frame: Int) {
-  claim before io.Folder.remove(_, path, _) { path == path_of(shot, frame) }
+  claim before io.Folder.remove(_, path, _) {
+    path == path_of(shot, frame) and path.starts_with("playback/")
+  }
+
   claim if succeeds { io.Folder.remove returned _ and not @links.has(frame) }
   claim every other: Int {
     other == frame or @links.get(other) == (old @links).get(other)
   }
 
-  claim @foreign == old @foreign
+  claim @foreign == old @foreign and identical(@unknown, old @unknown)
 
   folder.remove(path_of(shot, frame), durable: false)
   _ = @links.swap_remove(frame)

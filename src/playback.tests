@@ -7,6 +7,6 @@ test "the disk's limit on links is named" with Fs, Disk, FileInfo, FileControl =
   FileControl.link_in.answer_next(:failed(:invalid))
   folder = io.Folder.open_or_create("s")
   folder.make_folders(pictures.folder_name)
-  expect shown.link(folder, shot, 1) fails TooManyLinks { .. }
+  expect shown.link(folder, shot, 1, is_staged: true) fails TooManyLinks { .. }
   expect shown.links.is_empty()
 }

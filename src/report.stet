@@ -1,4 +1,5 @@
 // The text that the commands print.
+import io
 import printf
 import ./edits { PictureId }
 import ./history { History }
@@ -7,6 +8,11 @@ import ./pictures
 import ./shots { Shot }
 import ./spans { Span }
 import ./timeline { Timeline }
+
+// Prints a line on standard error.
+pub fn warn(message: Str) {
+  io.print_error("conform: {printf.replace_control_chars(message)}")
+}
 
 pub fn headline(shot: Shot) -> Text {
   headline_of(shot.revision, shot.last_edit, shot.timeline.frames.size)

@@ -7,8 +7,11 @@ pub const folder_name = "strays"
 // Moves the files into a new numbered folder, where they keep their names.
 pub fn set_aside(folder: io.Folder, paths: [Text]) {
   if paths.is_empty() { return }
+
+  // It goes by their names, since the disk may fail to look one up.
+  taken = Set.of(folder.list_names(folder_name) catch io.Error { reason: :missing, .. } { [] })
   var number = 1
-  while folder.exists("{folder_name}/{number}") { number += 1 }
+  while taken.has("{number}") { number += 1 }
   destination = "{folder_name}/{number}"
   folder.make_folders(destination)
   for path in paths {

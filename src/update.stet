@@ -76,7 +76,7 @@ pub fn Job.change(
 
   folder.make_folders(pictures.folder_name)
   pictures.clear_drafts(folder, @path, shot, listed)
-  pictures.keep(folder, shot, sources, ids)
+  pictures.keep(folder, shot, sources, ids, listed)
   conform(folder, shot, @is_deferred)
 }
 
@@ -134,11 +134,11 @@ fn conform(folder: io.Folder, take shot: Shot, is_deferred: Bool) {
 
   // No link is touched until the new edit's marks have replaced the old ones.
   claim before Playback.prepare(_, _, _) { publish returned _ }
-  claim before Playback.link(_, _, _, _) { publish returned _ }
+  claim before Playback.link(_, _, _, _, _) { publish returned _ }
   claim before Playback.unlink(_, _, _, _) { publish returned _ }
 
   // A frame isn't touched while shot.json marks it, so a kill at any point leaves true marks.
-  claim before Playback.link(_, _, _, frame) { is_unmarked(frame) }
+  claim before Playback.link(_, _, _, frame, _) { is_unmarked(frame) }
   claim before Playback.unlink(_, _, _, frame) { is_unmarked(frame) }
 
   // It deletes no stray.
@@ -150,10 +150,7 @@ fn conform(folder: io.Folder, take shot: Shot, is_deferred: Bool) {
   // picture.
   claim before io.Folder.remove(_, path, _) {
     path.starts_with("playback/")
-      or (last pictures.take_synced_stock returned sound
-        and last io.Folder.stat(_, at) returned some(file)
-        and at == path
-        and sound.picture_at(file) is not none)
+      or (last pictures.take_synced_stock returned sound and playback.is_spare(sound, path))
   }
 
   // An update that's neither deferred nor cut short leaves the sequence finished.
@@ -176,12 +173,14 @@ fn conform(folder: io.Folder, take shot: Shot, is_deferred: Bool) {
     }
   }
 
-  stock.check_has(shot, shot.timeline.frames) catch e { fail Unfinished { reason: "{e}" } }
+  var reasons = shown.unknown.values()
+  stock.check_has(shot, shot.timeline.frames) catch e { reasons.insert(0, "{e}") }
+  if not reasons.is_empty() { fail Unfinished { reason: reasons.join("; ") } }
 }
 
 fn relink(folder: io.Folder, shot: Shot, stock: pictures.Stock, edit shown: Playback) {
   // A frame that was found right, and so is marked ready, is left alone.
-  claim before Playback.link(_, _, _, touched) {
+  claim before Playback.link(_, _, _, touched, _) {
     not plan.matches(shot.timeline.frames, old shown.links, touched)
   }
 
@@ -190,13 +189,26 @@ fn relink(folder: io.Folder, shot: Shot, stock: pictures.Stock, edit shown: Play
       and not plan.matches(shot.timeline.frames, old shown.links, touched)
   }
 
-  // Any other file is set aside before a link can take its name.
-  claim before Playback.link(_, _, _, _) { Playback.prepare returned _ }
+  claim before io.Folder.remove(_, path, _) {
+    path.starts_with("playback/") or (path == ".next-frame" and playback.is_spare(stock, path))
+  }
 
-  claim before Playback.link(_, _, _, touched) { is_unmarked(touched) }
+  // Any other file is set aside before a link can take its name.
+  claim before Playback.link(_, _, _, _, _) { Playback.prepare returned _ }
+
+  claim before Playback.link(_, _, _, touched, _) { is_unmarked(touched) }
   claim before Playback.unlink(_, _, _, touched) { is_unmarked(touched) }
-  claim if succeeds and shot.timeline.frames.all(id => stock.has(id)) {
+  claim if succeeds and shown.unknown.is_empty() and shot.timeline.frames.all(id => stock.has(id)) {
     last manifest.save(_, saved) returned _ and saved.finished
+  }
+
+  // A file that couldn't be looked up isn't replaced. Neither that nor a lost picture holds up
+  // another frame.
+  claim before Playback.link(_, _, _, touched, _) { not (old shown).is_blocked(shot, touched) }
+  claim if succeeds {
+    last manifest.save(_, saved) returned _ and every at, id in shot.timeline.frames {
+      saved.marks(at + 1) or not stock.has(id) or (old shown).is_blocked(shot, at + 1)
+    }
   }
 
   // It only gives up on a picture's links if the edit needs every one that it has.
@@ -207,19 +219,22 @@ fn relink(folder: io.Folder, shot: Shot, stock: pictures.Stock, edit shown: Play
   }
 
   frames = shot.timeline.frames
-  stale = plan.stale(frames, shown.links).filter(frame => stock.has(frames[frame - 1]))
+  stale = plan.stale(frames, shown.links).filter(frame => {
+    stock.has(frames[frame - 1]) and not shown.is_blocked(shot, frame)
+  })
+
   leftovers = plan.leftovers(frames, shown.links)
 
   prove every i in 0..stale.size {
     every j in i + 1..stale.size { stale[i] < stale[j] }
   }
 
-  shown.prepare(folder, stock)
+  can_stage = shown.prepare(folder, stock)
   unlink_each(folder, shot, edit shown, leftovers)
 
   batch_size = max(min_batch_size, frames.size.ceil_div(max_batches))
   for done, frame in stale {
-    invariant shown.foreign.is_empty()
+    invariant shown.foreign.is_empty() and identical(shown.unknown, old shown.unknown)
     invariant every at, _ in shown.links { at <= frames.size }
     invariant every at in 1..frames.size + 1 {
       plan.matches(frames, shown.links, at)
@@ -239,10 +254,12 @@ fn relink(folder: io.Folder, shot: Shot, stock: pictures.Stock, edit shown: Play
       Console.print("linked {done} of {stale.size}")
     }
 
+    if not can_stage and shown.links.has(frame) { shown.unlink(folder, shot, frame) }
+
     // The frames that a picture is leaving may be using up its links. None of them is marked.
-    shown.link(folder, shot, frame) catch playback.TooManyLinks(full) {
+    shown.link(folder, shot, frame, can_stage) catch playback.TooManyLinks(full) {
       unlink_each(folder, shot, edit shown, plan.misplaced(frames, shown.links, full.id))
-      shown.link(folder, shot, frame)
+      shown.link(folder, shot, frame, can_stage)
     }
   }
 
@@ -252,7 +269,7 @@ fn relink(folder: io.Folder, shot: Shot, stock: pictures.Stock, edit shown: Play
 
 fn unlink_each(folder: io.Folder, shot: Shot, edit shown: Playback, frames: [Int]) {
   claim before Playback.unlink(_, _, _, touched) { frames.has(touched) }
-  claim shown.foreign == old shown.foreign
+  claim shown.foreign == old shown.foreign and identical(shown.unknown, old shown.unknown)
   claim if succeeds {
     every at: Int {
       shown.links.get(at) == if frames.has(at) { none } else { (old shown.links).get(at) }
@@ -260,7 +277,7 @@ fn unlink_each(folder: io.Folder, shot: Shot, edit shown: Playback, frames: [Int
   }
 
   for done, frame in frames {
-    invariant shown.foreign == old shown.foreign
+    invariant shown.foreign == old shown.foreign and identical(shown.unknown, old shown.unknown)
     invariant every at: Int {
       shown.links.get(at) == if frames[..done].has(at) { none } else { (old shown.links).get(at) }
     }

@@ -107,7 +107,7 @@ test "whatever fails, a stray file isn't lost" with scenarios {
     _ = studio.conform("sync")
     power_loss()
     expect audit().is_finished
-    expect names_in("s/strays").any(number => contents_of("s/strays/{number}") == "x")
+    expect names_in("s/strays").any(number => read_file("s/strays/{number}/000002.jpg") == "x")
   })
 }
 

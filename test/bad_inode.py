@@ -11,10 +11,10 @@ if subprocess.run("strace -o /dev/null true", shell=True, capture_output=True).r
     sys.exit()
 
 
-def conform(command, bad=()):
+def conform(command, bad=(), calls="%file"):
     """The tool names a file from the shot's folder, or from the folder that it's in."""
     faults = [f"-P{name}" for path in bad for name in (path, os.path.basename(path))]
-    strace = ["strace", "-f", "-o", "/dev/null", *faults, "-e", "inject=%file:error=EIO"]
+    strace = ["strace", "-f", "-o", "/dev/null", *faults, "-e", f"inject={calls}:error=EIO"]
     words = [os.environ["PROGRAM"], "s", *command.split()]
     return subprocess.run((strace if bad else []) + words, capture_output=True, text=True)
 
@@ -49,3 +49,10 @@ assert marks() == ([(3, 3)], False) and shown() == "aac"
 
 assert conform("sync").returncode == 0
 assert marks() == ([(1, 3)], True) and shown() == "bbc"
+
+# Capturing the picture again restores it if the disk lets its file be moved, and is saved if not.
+outcome = conform("insert 1 a.jpg", bad[:1])
+assert outcome.returncode == 4 and "isn't restored" in outcome.stderr, outcome
+assert marks() == ([(2, 4)], False)
+assert "moved 1 stray file" in conform("reshoot 1 a.jpg --defer", bad[:1], "openat2").stdout
+assert conform("sync").returncode == 0 and shown() == "abbc"
