@@ -43,6 +43,28 @@ test "one unusable file stops a whole capture" with scenarios {
   })
 }
 
+test "an option that's given twice is a wrong command line" with scenarios {
+  (line, option) = each(
+    ("s hold 1 2 --cut 4 --cut 6", "--cut"),
+    ("s capture a.jpg --on 2 c.jpg --on 3", "--on"),
+    ("s insert 1 d.jpg --on 2 --on=2", "--on"),
+    ("s insert 1 d.jpg --cut 1 --cut 1", "--cut"),
+    ("s cut 1 --defer --defer", "--defer"),
+    ("--defer s cut 1 --defer", "--defer"),
+    ("s sheet --at 0 --at 1", "--at"),
+    ("t init --type png --type png", "--type"),
+  )
+  with_shot(() => {
+    _ = conform("capture a.jpg b.jpg --on 3")
+    before = (read_file("s/shot.json"), names_in("."))
+    outcome = run_command(line)
+    expect (outcome.exit_code, outcome.stdout) == (2, "")
+    expect outcome.stderr.contains("{option} was given twice")
+    expect (read_file("s/shot.json"), names_in(".")) == before
+    expect contents_of("s/pictures") == "ab" and contents_of("s/playback") == "aaabbb"
+  })
+}
+
 test "a damaged shot.json is reported and left as it is" with scenarios {
   with_shot(() => {
     _ = conform("capture a.jpg")
