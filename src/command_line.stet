@@ -12,6 +12,18 @@ pub data Options {
 
 pub Options is cli.Cli { shot as "SHOT", command as "COMMAND" }
 
+// No option may be given twice. `reject_repeats` only covers those that take a value, so the one
+// flag is counted here. Everything after `--` is an operand.
+pub fn read() -> Options {
+  options = cli.read<Options>("conform", reject_repeats: true)
+  words = Env.args().map(word => word.text())
+  if words[..words.find("--") else words.size].count(word => word == "--defer") > 1 {
+    fail cli.invalid("conform", "--defer was given twice")
+  }
+
+  options
+}
+
 pub type Command =
   | init(InitOptions)  // start a shot
   | capture(files: Files, CaptureOptions)  // add pictures at the end

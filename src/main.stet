@@ -5,7 +5,7 @@ import file_details
 import io
 import unix
 import ./cleanup
-import ./command_line { Options }
+import ./command_line
 import ./commands
 import ./edits
 import ./history
@@ -111,7 +111,7 @@ fn stop(exit: Exit, message: Str) -> u8 {
 }
 
 pub fn main() -> u8 {
-  options = cli.read<Options>("conform") catch e { return cli.report(e) }
+  options = command_line.read() catch e { return cli.report(e) }
   commands.run(options.shot.path(), options.command, options.defer) catch e {
     return match e {
       update.Occupied(reason) => stop(:refused, "{reason}")

@@ -65,6 +65,13 @@ test "an option that's given twice is a wrong command line" with scenarios {
   })
 }
 
+test "an operand that's spelled like an option doesn't repeat it" with scenarios {
+  with_shot(() => {
+    _ = conform("capture a.jpg")
+    expect conform("pin --defer 1 -- --defer") == "edit 2 (pin 1): 1 frame\n"
+  })
+}
+
 test "a damaged shot.json is reported and left as it is" with scenarios {
   with_shot(() => {
     _ = conform("capture a.jpg")
