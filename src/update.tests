@@ -125,6 +125,28 @@ test "two edits at once act as if one came after the other" with scenarios {
   })
 }
 
+// Runs a command while the shot's lock is held for this long.
+fn run_after_waiting(line: Str, time: Duration) -> scenarios.CommandResult {
+  waiter = main_host().run_function(() => {
+    _lock = io.lock("s/") catch e { panic("{e}") }
+    started = start_command(line)
+    expect started.wait_for_exit(time) is none
+    started
+  })
+
+  exit_code = waiter.wait_for_exit(1m) else panic("it's still waiting")
+  scenarios.CommandResult { exit_code, stdout: waiter.stdout(), stderr: waiter.stderr() }
+}
+
+test "a command that waits says so once, and gives no advice" with scenarios {
+  with_shot(() => {
+    expect run_after_waiting("s clean", 30s) == scenarios.CommandResult {
+      stdout: "deleted 0 stray files\n",
+      stderr: "conform: waiting for another command on s to finish\n",
+    }
+  })
+}
+
 test "three captures at once all get in" with scenarios {
   with_shot(() => {
     _ = simulate(
