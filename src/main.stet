@@ -94,6 +94,9 @@ claim before io.Folder.rename_new(_, from, to, _, into) {
       or last pictures.is_intact(path: from) returned false)
 }
 
+// A wait with no end makes the library advise the user to kill whatever has the lock.
+claim before io.Folder.lock(_, wait, _) { wait != forever }
+
 // A new picture is read-only.
 claim before io.Folder.save_new(_, path, _, mode, durable) {
   path.starts_with("pictures/") and mode == 0o444 and durable

@@ -147,6 +147,22 @@ test "a command that waits says so once, and gives no advice" with scenarios {
   })
 }
 
+test "whatever waits, and however long, it only adds one line after two seconds" with scenarios {
+  command = each("capture b.jpg", "undo", "sync", "verify", "clean", "init")
+  (shot, time) = each(("s", 1900ms), ("s/", 2200ms), ("./s/./", 11s), ("s", 3h))
+  with_shot(() => {
+    expect run_command("t init").exit_code == 0
+    for name in ["s", "t"] { expect run_command("{name} capture a.jpg").exit_code == 0 }
+    at_once = run_command("t {command}")
+    waited = run_after_waiting("{shot} {command}", time)
+    expect (waited.exit_code, waited.stdout) == (at_once.exit_code, at_once.stdout)
+
+    notice = "conform: waiting for another command on {shot} to finish"
+    lines = waited.stderr.lines().filter(line => not line.starts_with("conform: refused"))
+    expect lines.join("\n") == if time < 2s { "" } else { notice }
+  })
+}
+
 test "three captures at once all get in" with scenarios {
   with_shot(() => {
     _ = simulate(
