@@ -51,8 +51,7 @@ None.
 - After 2,000 captures of one picture, the history takes under 2 MB, a capture takes at most twice
   as long as it did with no history, and an undo takes under a second. A hundred one-frame edits of
   a 100,000-frame shot add under 1 MB.
-- A command that changes a shot waits for one that's running. `status`, `sheet`, `history` and
-  `pictures` don't.
+- `status`, `sheet`, `history` and `pictures` never wait for another command.
 - shot.json learns of changes made by hand at the next edit, `sync` or `verify`. `status` sees them
   at once, apart from those that only `verify` finds.
 - A picture that's changed in place and keeps its size and time, or that becomes unreadable, stays

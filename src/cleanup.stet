@@ -1,4 +1,5 @@
 // `clean`, the only command that deletes a stray.
+import cli
 import io
 import printf
 import ./last_copies
@@ -7,6 +8,7 @@ import ./other_shots { OtherShot, may_be_of_shot }
 import ./report
 import ./shots { Shot }
 import ./strays { Listing, Stray }
+import ./turns
 
 pub data Incomplete {}
 
@@ -27,7 +29,7 @@ spec fn are_deleted(files: [Stray], spared: Map<Text, last_copies.Reason>) -> Bo
   }
 }
 
-pub fn clean(path: Path) {
+pub fn clean(place: cli.File) {
   // It only deletes, and only in the strays folder of a shot that isn't damaged.
   claim never uses files except [
     files.read,
@@ -77,8 +79,8 @@ pub fn clean(path: Path) {
     last last_copies.find(_, _, own) returned spared and are_deleted(own, spared)
   }
 
-  folder = io.Folder.open_to_edit(path)
-  _lock = folder.lock()
+  folder = io.Folder.open_to_edit(place.path())
+  _lock = turns.wait(folder, place.text())
   shot = manifest.load(folder).shot
   found = strays.survey(folder)
   others = other_shots.find(found)

@@ -1,4 +1,5 @@
 // What each command does.
+import cli
 import io
 import ./cleanup
 import ./command_line { Command }
@@ -12,7 +13,7 @@ import ./shots { Shot }
 import ./timeline { Pin, Refusal }
 import ./update { Job }
 
-pub fn run(path: Path, command: Command, is_deferred: Bool) {
+pub fn run(place: cli.File, command: Command, is_deferred: Bool) {
   // Only `init` saves a shot that it hasn't loaded, and only where there's none.
   claim before manifest.save(_, _) {
     if command is :init(_) {
@@ -99,9 +100,10 @@ pub fn run(path: Path, command: Command, is_deferred: Bool) {
     last manifest.load_confirmed returned confirmed and state == confirmed
   }
 
-  job = Job { path, is_deferred }
+  path = place.path()
+  job = Job { place, is_deferred }
   match command {
-    :init(options) => update.create(path, options.file_type)
+    :init(options) => update.create(place, options.file_type)
     :capture(files, options) => job.change(files, (shot, ids) => {
       edit_entry("capture", :insert(shot.timeline.frames.size + 1, ids, options.on, none))
     })
@@ -143,8 +145,8 @@ pub fn run(path: Path, command: Command, is_deferred: Bool) {
     })
     :history => look_back(path, shot => report.history(shot.past()))
     :pictures => print(report.catalog(manifest.load(io.Folder.open_to_read(path)).shot))
-    :verify => Console.print("{update.verify(path).with_noun("picture", "pictures")} intact")
-    :clean => cleanup.clean(path)
+    :verify => Console.print("{update.verify(place).with_noun("picture", "pictures")} intact")
+    :clean => cleanup.clean(place)
   }
 }
 

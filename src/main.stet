@@ -115,7 +115,7 @@ fn stop(exit: Exit, message: Str) -> u8 {
 
 pub fn main() -> u8 {
   options = command_line.read() catch e { return cli.report(e) }
-  commands.run(options.shot.path(), options.command, options.defer) catch e {
+  commands.run(options.shot, options.command, options.defer) catch e {
     return match e {
       update.Occupied(reason) => stop(:refused, "{reason}")
       Refusal(reason) => stop(:refused, "{reason}")

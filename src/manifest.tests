@@ -5,7 +5,7 @@ import system { FakeDisk, FileTime }
 import tasks
 import server/scenarios { run_command }
 import ./audits { Reading, read_shot }
-import ./studio { conform, with_shot }
+import ./studio { conform, conform_in_turn, with_shot }
 
 type Nanos = Int where 0 <= it < 1_000_000_000
 
@@ -101,8 +101,8 @@ test "a player keeps up with two animators who edit at once" with scenarios {
       only: [],
       () => tasks.all(
         () => watch(4),
-        () => conform("insert 1 d.jpg") + conform("cut 2"),
-        () => conform("capture e.jpg"),
+        () => conform_in_turn("insert 1 d.jpg") + conform_in_turn("cut 2"),
+        () => conform_in_turn("capture e.jpg"),
       ),
     )
     expect seen == "dbce"

@@ -11,6 +11,14 @@ pub fn conform(arguments: Str) -> Text {
   outcome.stdout
 }
 
+// The same, for one of several commands at once. A simulation may pause another for seconds.
+pub fn conform_in_turn(arguments: Str) -> Text {
+  outcome = run_command("s {arguments}")
+  expect outcome.exit_code == 0
+  expect outcome.stderr is "" | "conform: waiting for another command on s to finish\n"
+  outcome.stdout
+}
+
 pub fn stopped(exit_code: Int, message: Str) -> CommandResult {
   CommandResult { exit_code, stderr: "conform: {message}\n" }
 }

@@ -12,6 +12,7 @@ import ./report
 import ./rules
 import ./shots { FileType, Shot }
 import ./strays
+import ./turns
 
 // Each publication syncs the disk and rewrites shot.json, so a long shot gets larger batches.
 const min_batch_size = 48
@@ -26,12 +27,12 @@ pub Occupied is Shown {
 // The edit is saved, so it mustn't be made again, but the playback folder doesn't match it yet.
 pub data Unfinished { reason: Text }
 
-// An update of the shot at `path`. One that's deferred leaves the playback folder for a later one.
-pub data Job { path: Path, is_deferred: Bool }
+// An update of the shot at `place`. One that's deferred leaves the playback folder for a later one.
+pub data Job { place: cli.File, is_deferred: Bool }
 
-pub fn create(path: Path, file_type: FileType) {
-  folder = io.Folder.open_or_create(path)
-  _lock = folder.lock()
+pub fn create(place: cli.File, file_type: FileType) {
+  folder = io.Folder.open_or_create(place.path())
+  _lock = turns.wait(folder, place.text())
   for at, name in [
     manifest.file_name,
     pictures.folder_name,
@@ -65,8 +66,8 @@ pub fn Job.change(
   sources: [cli.File],
   choose: fn(Shot, [PictureId]) -> Entry fails history.Absent | history.Damage,
 ) {
-  folder = io.Folder.open_to_edit(@path)
-  _lock = folder.lock()
+  folder = io.Folder.open_to_edit(@place.path())
+  _lock = turns.wait(folder, @place.text())
   var shot = manifest.load(folder).shot
   listed = shot.picture_ids()
   ids = shot.register(sources.map(source => pictures.identify(source, shot.file_type)))
@@ -75,19 +76,19 @@ pub fn Job.change(
   }
 
   folder.make_folders(pictures.folder_name)
-  pictures.clear_drafts(folder, @path, shot, listed)
+  pictures.clear_drafts(folder, @place.path(), shot, listed)
   pictures.keep(folder, shot, sources, ids, listed)
   conform(folder, shot, @is_deferred)
 }
 
 pub fn Job.sync(self) {
-  folder = io.Folder.open_to_edit(@path)
-  _lock = folder.lock()
+  folder = io.Folder.open_to_edit(@place.path())
+  _lock = turns.wait(folder, @place.text())
   conform(folder, manifest.load(folder).shot, @is_deferred)
 }
 
 // Reads every picture again, and publishes what can still be trusted. Returns how many there are.
-pub fn verify(path: Path) -> Int {
+pub fn verify(place: cli.File) -> Int {
   claim before manifest.save(_, now) {
     every manifest.load(_) returned was { rules.is_same_edit(was.shot, now.shot) }
   }
@@ -111,8 +112,8 @@ pub fn verify(path: Path) -> Int {
       }
   }
 
-  folder = io.Folder.open_to_edit(path)
-  _lock = folder.lock()
+  folder = io.Folder.open_to_edit(place.path())
+  _lock = turns.wait(folder, place.text())
   var shot = manifest.load(folder).shot
   for edit picture in shot.pictures { picture.checked = none }
   stock = pictures.take_synced_stock(folder, edit shot)

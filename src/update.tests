@@ -167,7 +167,7 @@ test "three captures at once all get in" with scenarios {
   with_shot(() => {
     _ = simulate(
       only: [],
-      () => tasks.map(["a", "b", "c"], name => studio.conform("capture {name}.jpg")),
+      () => tasks.map(["a", "b", "c"], name => studio.conform_in_turn("capture {name}.jpg")),
     )
     state = audit()
     expect state.is_finished and state.letters.bytes.sorted() == "abc".bytes
