@@ -1,5 +1,8 @@
 # Reviews
 
+Bugs 1 to 3 have since been fixed, and so have three of the second review's points for the owner:
+repeated options, the advice to a waiting command, and bug 2's twin. Bugs 4 to 8 are still open.
+
 ## 2027-01-08, at 9e6a89e (after `clean`)
 
 Five bugs. Each needs an unusual folder, a failing disk or two mishaps together.

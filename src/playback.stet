@@ -41,6 +41,8 @@ pub spec fn Playback.has_only_links(self) -> Bool { @foreign.is_empty() and @unk
 
 // Nothing may take the place of a file that couldn't be looked up.
 pub fn Playback.is_blocked(self, shot: Shot, frame: Int) -> Bool {
+  claim result == @unknown.has(path_of(shot, frame))
+
   not @unknown.is_empty() and @unknown.has(path_of(shot, frame))
 }
 
