@@ -1,6 +1,6 @@
 // Each command, through the real main.
 import server/scenarios { main_host, read_file, run_command, write_file }
-import ./studio { conform, contents_of, names_in, stopped, with_shot }
+import ./studio { conform, contents_of, names_in, stopped, with_camera, with_shot, write_old_shot }
 
 test "a new shot is empty and finished, and can't be started twice" with scenarios {
   with_shot(() => {
@@ -203,6 +203,47 @@ test "the sheet shows holds and pins, and a picture that was cut can come back" 
       "2-3            1          2: Oh!",
       "4              2",
     ]
+  })
+}
+
+test "a shot with an altered picture and two files named .next-frame is synced, mended and edited"
+    with scenarios {
+  with_camera(() => {
+    write_old_shot("png", revision: 2, last_edit: "pin 5", pins: `{"frame":5,"dialogue":"Oh!"}`)
+    write_file("s/pictures/000002-958393573c0189ba.png", "painted over\n")
+    write_file("s/.next-frame", "picture b\n")
+    write_file("s/playback/.next-frame", "junk\n")
+    outcome = run_command("s sync")
+    expect outcome.exit_code == 4 and outcome.stderr.contains("altered")
+    expect outcome.stdout
+      == "edit 2 (pin 5): 6 frames\nmoved 1 stray file to strays/1\n"
+        + "moved 1 stray file to strays/2\nlinked 4, removed 0\n"
+    expect conform("status")
+      == "edit 2 (pin 5): 6 frames\nready: 1-2, 5-6\nnot ready: 3-4\nunfinished: run sync\n"
+
+    write_file("again.PNG", "picture b\n")
+    expect conform("insert 2 again.PNG --cut 4")
+      == "moved 1 stray file to strays/3\nedit 3 (insert 2): 6 frames\nlinked 3, removed 0\n"
+    expect contents_of("s/playback").replace("picture ", "").lines().join("") == "ababcc"
+    expect conform("move 1 3 --defer") == "edit 4 (move 1 3): 6 frames\n"
+    expect conform("sheet").lines() == [
+      "frames         picture    dialogue",
+      "1              2",
+      "2-3            1",
+      "4              2",
+      "5-6            3          5: Oh!",
+    ]
+
+    write_file("d.png", "picture d\n")
+    expect run_command("s capture d.png e.jpg")
+      == stopped(1, "refused: e.jpg isn't a .png file, as this shot's pictures are")
+    expect conform("pictures").lines() == [
+      "pictures/000001-3757678796a5a631.png  2 frames   from a.png",
+      "pictures/000002-958393573c0189ba.png  2 frames   from b.png",
+      "pictures/000003-383fd558a3f94ab6.png  2 frames   from c.png",
+    ]
+
+    expect conform("verify") == "3 pictures intact\n"
   })
 }
 

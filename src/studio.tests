@@ -73,30 +73,37 @@ pub fn with_shot(scene: fn()) {
   })
 }
 
-// It also has the shot "aabbcc", as a build from before there were histories saved it, with no
-// frames linked. Each of its pictures holds a line such as "picture a".
+// It also has an old shot, whose one edit was a capture.
 pub fn with_old_shot(scene: fn()) {
   with_camera(() => {
-    pictures = [
-      ("a", "3757678796a5a631736c50457b5f65d33c11765247d60ace4c3cf913c6ec9c97"),
-      ("b", "958393573c0189bae832e16490f4f9ce58b2e2e160bfbeec0d88170310e9343b"),
-      ("c", "383fd558a3f94ab63e72bd41d8b9bc40b9650126851c9df9ef89a21362c63722"),
-    ]
-
-    var listed = List<Text>()
-    for at, (letter, digest) in pictures {
-      write_file("s/pictures/00000{at + 1}-{digest.first_bytes(16)}.jpg", "picture {letter}\n")
-      stamp = `{"size":10,"modified":"1799388889997981019","inode":9986069}`
-      listed.push("\{\"source\":\"{letter}.jpg\",\"sha256\":\"{digest}\",\"checked\":{stamp}}")
-    }
-
-    write_file(
-      "s/shot.json",
-      `{"finished":false,"ready":[],"shot":{"file_type":"jpg","revision":1,"last_edit":"capture",`
-        + `"timeline":{"pins":[],"frames":[1,1,2,2,3,3]},"pictures":[`
-        + listed.join(",")
-        + "]}}\n",
-    )
+    write_old_shot("jpg", revision: 1, last_edit: "capture", pins: "")
     scene()
   })
+}
+
+// Writes the shot "aabbcc" as a build from before there were histories saved it, with no frames
+// linked. Each of its pictures holds a line such as "picture a".
+pub fn write_old_shot(file_type: Str, revision: Int, last_edit: Str, pins: Str) {
+  pictures = [
+    ("a", "3757678796a5a631736c50457b5f65d33c11765247d60ace4c3cf913c6ec9c97"),
+    ("b", "958393573c0189bae832e16490f4f9ce58b2e2e160bfbeec0d88170310e9343b"),
+    ("c", "383fd558a3f94ab63e72bd41d8b9bc40b9650126851c9df9ef89a21362c63722"),
+  ]
+
+  var records = List<Text>()
+  for at, (letter, digest) in pictures {
+    name = "00000{at + 1}-{digest.first_bytes(16)}.{file_type}"
+    write_file("s/pictures/{name}", "picture {letter}\n")
+    source = "{letter}.{file_type}"
+    stamp = `{"size":10,"modified":"1799388889997981019","inode":9986069}`
+    records.push("\{\"source\":\"{source}\",\"sha256\":\"{digest}\",\"checked\":{stamp}}")
+  }
+
+  write_file(
+    "s/shot.json",
+    `{"finished":false,"ready":[],"shot":{`
+      + "\"file_type\":\"{file_type}\",\"revision\":{revision},\"last_edit\":\"{last_edit}\","
+      + "\"timeline\":\{\"pins\":[{pins}],\"frames\":[1,1,2,2,3,3]},"
+      + "\"pictures\":[{records.join(",")}]}}\n",
+  )
 }
