@@ -5,11 +5,8 @@ import server/scenarios {
   CommandResult, check_concurrent, main_host, power_loss, read_file, run_command, write_file,
 }
 import ./audits { audit, finished }
-import ./studio { conform, contents_of, kill_at, names_in, stopped, with_shot }
-
-// Changes the machine's files behind the tool's back.
-fn by_hand(change: concurrent fn() fails io.Error) {
-  main_host().run_function(() => change() catch e { panic("{e}") })
+import ./studio {
+  by_hand, conform, contents_of, kill_at, names_in, picture_b, remove, stopped, with_shot,
 }
 
 test "the ticket's cases" with scenarios {
@@ -122,13 +119,11 @@ test "a folder that can't be listed or removed is a failure if it's left" with s
   })
 }
 
-const picture_b = "pictures/000002-3e23e8160039594a.jpg"
-
 // The shot is "aa". Picture b is listed, but only its two old frames in strays/1 still hold it.
 fn with_stranded_picture(scene: fn()) {
   with_shot(() => {
     _ = conform("capture a.jpg b.jpg --on 2")
-    by_hand(() => io.Folder.open_to_edit("s").remove(picture_b))
+    remove(picture_b)
     write_file("s/playback/old.jpg", "a")
     _ = conform("cut 3-4")
     scene()

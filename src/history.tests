@@ -2,7 +2,7 @@
 import sim
 import server/scenarios { check_concurrent, power_loss, read_file, run_command, write_file }
 import ./audits { audit, finished }
-import ./studio { conform, contents_of, stopped, with_old_shot, with_shot }
+import ./studio { conform, contents_of, picture_b, remove, stopped, with_old_shot, with_shot }
 
 test "history prints the headline of each saved edit, oldest first" with scenarios {
   with_shot(() => {
@@ -152,7 +152,7 @@ test "restore follows a pinned frame, and not its picture" with scenarios {
 test "going back to a lost picture saves the edit, and says that it's unfinished" with scenarios {
   with_shot(() => {
     for step in ["capture a.jpg b.jpg", "cut 2"] { _ = conform(step) }
-    scenarios.remove_file("s/pictures/000002-3e23e8160039594a.jpg")
+    remove(picture_b)
     outcome = run_command("s {each("undo", "restore 1")}")
     expect outcome.exit_code == 4 and outcome.stderr.contains("The edit is saved")
     expect conform("status").ends_with("ready: 1\nnot ready: 2\nunfinished: run sync\n")

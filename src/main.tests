@@ -1,6 +1,8 @@
 // Each command, through the real main.
 import server/scenarios { main_host, read_file, run_command, write_file }
-import ./studio { conform, contents_of, names_in, stopped, with_camera, with_shot, write_old_shot }
+import ./studio {
+  conform, contents_of, names_in, picture_b, stopped, with_camera, with_shot, write_old_shot,
+}
 
 test "a new shot is empty and finished, and can't be started twice" with scenarios {
   with_shot(() => {
@@ -193,10 +195,10 @@ test "the sheet shows holds and pins, and a picture that was cut can come back" 
     _ = conform("cut 4-6")
     expect conform("pictures").lines() == [
       "pictures/000001-ca978112ca1bbdca.jpg  3 frames   from a.jpg",
-      "pictures/000002-3e23e8160039594a.jpg  unused     from b.jpg",
+      "{picture_b}  unused     from b.jpg",
     ]
 
-    _ = conform("capture s/pictures/000002-3e23e8160039594a.jpg")
+    _ = conform("capture s/{picture_b}")
     expect conform("sheet").lines() == [
       "frames         picture    dialogue",
       "1              1",

@@ -3,61 +3,40 @@ import sim
 import system { FakeDisk }
 import server/scenarios { main_host, power_loss, read_file, run_command, write_file }
 import ./audits { audit, finished }
-import ./studio { conform, contents_of, kill_at, names_in, stopped, with_shot }
+import ./studio {
+  by_hand, conform, contents_of, kill_at, link_b, names_in, picture_b, remove, stopped, with_shot,
+}
 
 const digits = ascii_set("0123456789")
-const picture_b = "pictures/000002-3e23e8160039594a.jpg"
-
-fn remove(path: Str) {
-  main_host().run_function(() => {
-    io.Folder.open_to_edit("s").remove(path) catch _ { panic("can't remove it") }
-  })
-}
-
-fn link_b(path: Str) {
-  main_host().run_function(() => {
-    file_details.make_hard_link_in(io.Folder.open_to_edit("s"), picture_b, path) catch _ {
-      panic("can't link it")
-    }
-  })
-}
 
 // A change to picture b. A paint program writes over its frame, `exiftool -P` puts a new file in
 // its place, and decay leaves its size and time as they were.
 data Tampering { contents: Text = "x", is_new_file: Bool = false, keeps_time: Bool = false }
 
-fn Tampering.write(self) {
-  picture: Path = "s/pictures/000002-3e23e8160039594a.jpg"
-  before = io.stat(picture) else panic("it's missing")
-  file_details.chmod(picture, 0o644)
-  if @is_new_file {
-    io.save(picture, @contents)
-  } else {
-    io.open_to_write(picture).write_at(0, @contents)
-  }
-
-  if @keeps_time {
-    file_details.set_times(picture, before.modified, before.modified)
-  }
-
-  io.sync(picture)
-}
-
 fn tamper(how: Tampering) {
-  main_host().run_function(() => {
-    how.write() catch _ { panic("can't write it") }
+  by_hand(() => {
+    picture = system.any_path("s/{picture_b}")
+    before = io.stat(picture) else panic("it's missing")
+    file_details.chmod(picture, 0o644)
+    if how.is_new_file {
+      io.save(picture, how.contents)
+    } else {
+      io.open_to_write(picture).write_at(0, how.contents)
+    }
+
+    if how.keeps_time {
+      file_details.set_times(picture, before.modified, before.modified)
+    }
+
+    io.sync(picture)
   })
 }
 
 fn make_unreadable(frame: Path) {
-  main_host().run_function(() => {
-    {
-      file = io.open(frame)
-      file_details.chmod(frame, 0)
-      file.sync()
-    } catch _ {
-      panic("can't change its mode")
-    }
+  by_hand(() => {
+    file = io.open(frame)
+    file_details.chmod(frame, 0)
+    file.sync()
   })
 }
 
@@ -238,8 +217,8 @@ test "a file in playback/ that can't be looked up is left, and named" with scena
 }
 
 // Each kind of file that a command may meet in the shot "aabb", and the picture that it is.
-table Spot | path: Str                              | letter: Str = "" {
-  picture  | "pictures/000002-3e23e8160039594a.jpg" | "b"
+table Spot | path: Str | letter: Str = "" {
+  picture  | picture_b | "b"
   draft    | "pictures/.000009-0.jpg.0123456789abcdef.saving~"
   frame_1  | "playback/000001.jpg"
   frame_4  | "playback/000004.jpg"
@@ -433,15 +412,11 @@ test "a run doesn't trust a picture that a killed restore left unsynced" with sc
 
 // Whether any file of the shot's holds picture b, whatever its name.
 fn has_b() -> Bool {
-  main_host().run_function(() => {
-    {
-      shot = io.Folder.open_to_read("s")
-      shot
-        .walk("", _ => true)
-        .any(entry => entry.stat.kind == :file and shot.read_text(entry.name) == "b")
-    } catch e {
-      panic("{e}")
-    }
+  by_hand(() => {
+    shot = io.Folder.open_to_read("s")
+    shot
+      .walk("", _ => true)
+      .any(entry => entry.stat.kind == :file and shot.read_text(entry.name) == "b")
   })
 }
 
@@ -485,21 +460,13 @@ test "the draft of a killed capture is deleted once no picture is lost" with sce
   })
 }
 
-// Copies picture b back from a backup, as `cp` does, with no sync.
-fn put_b_back() {
-  main_host().run_function(() => {
-    {
-      picture: Path = "s/pictures/000002-3e23e8160039594a.jpg"
-      io.open_to_write(picture, durable: false).write_at(0, "b")
-    } catch _ {
-      panic("can't write it")
-    }
-  })
-}
-
 test "a picture that's put back by hand outlasts a power cut once it's marked" with scenarios {
   with_harmed_shot(:removed, () => {
-    put_b_back()
+    // This copies it back from a backup as `cp` does, with no sync.
+    by_hand(() => {
+      io.Folder.open_to_edit("s").open_to_write(picture_b, durable: false).write_at(0, "b")
+    })
+
     _ = conform("sync")
     power_loss()
     expect audit() == finished("abc")

@@ -1,8 +1,12 @@
 // Helpers for tests that run the real main on a simulated machine.
+import file_details
 import io
 import sim
 import server/scenarios { CommandResult, kill, main_host, run_command, write_file }
 import ./main
+
+// The file of b.jpg, in a shot that captured it second.
+pub const picture_b = "pictures/000002-3e23e8160039594a.jpg"
 
 // Runs a command on the shot in the folder s, and returns what it prints. It has to succeed.
 pub fn conform(arguments: Str) -> Text {
@@ -40,6 +44,18 @@ pub fn read_link(path: Path) -> Text {
 pub fn contents_of(folder: Path) -> Text {
   visible = names_in(folder).filter(name => not name.starts_with("."))
   visible.map(name => read_link("{folder}/{name}")).join("")
+}
+
+// Works on the machine's files behind the tool's back.
+pub fn by_hand<R>(work: concurrent fn() -> R fails io.Error) -> R {
+  main_host().run_function(() => work() catch e { panic("{e}") })
+}
+
+// `path` starts at the shot's folder, here and in `link_b`.
+pub fn remove(path: Str) { by_hand(() => io.Folder.open_to_edit("s").remove(path)) }
+
+pub fn link_b(path: Str) {
+  by_hand(() => file_details.make_hard_link_in(io.Folder.open_to_edit("s"), picture_b, path))
 }
 
 // Kills a command just before its nth file operation. Returns false if it didn't make that many.

@@ -4,7 +4,7 @@ import server/scenarios {
   check_concurrent, main_host, power_loss, read_file, run_command, start_command, write_file,
 }
 import ./audits { audit, finished, read_shot }
-import ./studio { contents_of, kill_at, names_in, with_camera, with_shot }
+import ./studio { by_hand, contents_of, kill_at, names_in, with_camera, with_shot }
 
 // Edits of the shot "aabbcc".
 table Trial | command: Str        | outcome: Str {
@@ -204,17 +204,10 @@ test "a shot isn't lost with a folder that a killed init left unsynced" with sce
   })
 }
 
-// Like `mkdir -p`, it syncs nothing.
-fn make_by_hand(folder: Path) {
-  main_host().run_function(() => {
-    io.make_folders(folder, durable: false) catch _ { panic("can't make it") }
-  })
-}
-
 test "a shot isn't lost with the folders that were made for it by hand" with scenarios {
   made: Path = each("film", "film/act", "film/act/scene", "film/act/scene/s")
   with_camera(() => {
-    make_by_hand(made)
+    by_hand(() => io.make_folders(made, durable: false))  // Like `mkdir -p`, it syncs nothing.
     expect run_command("film/act/scene/s init").exit_code == 0
     expect run_command("film/act/scene/s capture a.jpg").exit_code == 0
     power_loss()
