@@ -5,9 +5,8 @@ import server/scenarios {
   CommandResult, check_concurrent, main_host, power_loss, read_file, run_command, write_file,
 }
 import ./audits { audit, finished }
-import ./studio {
-  by_hand, conform, contents_of, kill_at, names_in, picture_b, remove, stopped, with_shot,
-}
+import ./studio { by_hand, conform, contents_of, names_in, picture_b, remove, stopped, with_shot }
+import ./sweeps { kill_anywhere }
 
 test "the ticket's cases" with scenarios {
   with_shot(() => {
@@ -170,11 +169,9 @@ test "whatever fails, clean loses no picture, and running it again finishes the 
   })
 }
 
-const more_operations_than_a_clean = 200
-
 test "a copy that was made by hand outlasts a power cut once the others are deleted"
     with scenarios {
-  (path, operation) = (each(picture_b, "strays/0/b.jpg"), each(1..=more_operations_than_a_clean))
+  path = each(picture_b, "strays/0/b.jpg")
   with_stranded_picture(() => {
     by_hand(() => {
       shot = io.Folder.open_to_edit("s")
@@ -182,7 +179,7 @@ test "a copy that was made by hand outlasts a power cut once the others are dele
       shot.open_to_write(path, durable: false).write_at(0, "b")
     })
 
-    if kill_at(operation, "clean") { expect operation < more_operations_than_a_clean }
+    _ = kill_anywhere(:change, "clean")
 
     // The disk may save the deletions before it saves the copy.
     by_hand(() => io.Folder.open_to_edit("s").sync_all(["strays/1", "strays", ""]))

@@ -1,8 +1,8 @@
 // Looking back, and going back, through the real main.
-import sim
 import server/scenarios { check_concurrent, power_loss, read_file, run_command, write_file }
 import ./audits { audit, finished }
 import ./studio { conform, contents_of, picture_b, remove, stopped, with_old_shot, with_shot }
+import ./sweeps { pause_anywhere }
 
 test "history prints the headline of each saved edit, oldest first" with scenarios {
   with_shot(() => {
@@ -344,21 +344,12 @@ test "whatever fails, an old shot's first edit keeps the one that it had" with s
   })
 }
 
-const more_operations_than_an_edit = 160
-
 test "history and sheet --at don't wait for an edit, wherever it has got to" with scenarios {
-  operation = each(1..=more_operations_than_an_edit)
   with_edited_shot(() => {
     (before, sheets) = (conform("history"), first_six_sheets())
-    (_, paused) = sim.pause_at_file_operation(
-      operation,
-      1m,
-      () => conform("undo"),
-      _ => (conform("history"), first_six_sheets()),
-    )
-
+    (_, paused) =
+      pause_anywhere(:change, () => conform("undo"), () => (conform("history"), first_six_sheets()))
     if paused is some((during, sheets_during)) {
-      expect operation < more_operations_than_an_edit
       expect during == before or during == conform("history")
       expect sheets_during == sheets
     }

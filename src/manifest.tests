@@ -6,6 +6,7 @@ import tasks
 import server/scenarios { run_command }
 import ./audits { Reading, read_shot }
 import ./studio { conform, conform_in_turn, with_shot }
+import ./sweeps { pause_anywhere }
 
 type Nanos = Int where 0 <= it < 1_000_000_000
 
@@ -43,20 +44,16 @@ fn play(reading: Reading) -> Bool {
   true
 }
 
-const more_operations_than_an_edit = 160
-
 test "a player gets the right frames, wherever an edit has got to" with scenarios {
   command = each("insert 2 d.jpg", "cut 2-3", "reshoot 3-4 d.jpg", "move 5-6 1", "sync")
-  operation = each(1..=more_operations_than_an_edit)
   with_shot(() => {
     _ = conform("capture a.jpg b.jpg c.jpg --on 2")
     _ = conform("reshoot 6 a.jpg --defer")
     early = read_shot()
-    (_, paused) = sim.pause_at_file_operation(
-      operation,
-      1m,
+    (_, paused) = pause_anywhere(
+      :change,
       () => conform(command),
-      _ => {
+      () => {
         midway = read_shot()
         expect play(midway)
         expect play(early) or command != "sync"
@@ -64,10 +61,7 @@ test "a player gets the right frames, wherever an edit has got to" with scenario
       },
     )
 
-    if paused is some(midway) {
-      expect operation < more_operations_than_an_edit
-      _ = play(midway)
-    }
+    if paused is some(midway) { _ = play(midway) }
   })
 }
 
@@ -109,17 +103,12 @@ test "a player keeps up with two animators who edit at once" with scenarios {
   })
 }
 
-const more_operations_than_status = 40
-
 test "an edit during status can only make it report less" with scenarios {
   (command, kept) = each(("reshoot 3-4 d.jpg", "1-2, 5-6"), ("cut 2-3", "1"), ("cut 1-6", "none"))
-  operation = each(1..=more_operations_than_status)
   with_shot(() => {
     _ = conform("capture a.jpg b.jpg c.jpg --on 2")
     before = conform("status")
-    (during, edit_output) =
-      sim.pause_at_file_operation(operation, 1m, () => conform("status"), _ => conform(command))
-    if edit_output is not none { expect operation < more_operations_than_status }
+    (during, _) = pause_anywhere(:status, () => conform("status"), () => conform(command))
     headline = before.lines()[0]
     expect during == before
       or during == conform("status")

@@ -1,11 +1,11 @@
 // Pictures and frames that something other than the tool has changed.
-import sim
 import system { FakeDisk }
 import server/scenarios { main_host, power_loss, read_file, run_command, write_file }
 import ./audits { audit, finished }
 import ./studio {
-  by_hand, conform, contents_of, kill_at, link_b, names_in, picture_b, remove, stopped, with_shot,
+  by_hand, conform, contents_of, link_b, names_in, picture_b, remove, stopped, with_shot,
 }
+import ./sweeps { kill_anywhere, pause_anywhere }
 
 const digits = ascii_set("0123456789")
 
@@ -393,13 +393,10 @@ test "whatever fails, restoring a picture loses nothing, and can be tried again"
   })
 }
 
-const more_operations_than_a_restore = 200
-
 test "a run doesn't trust a picture that a killed restore left unsynced" with scenarios {
   (harm, next) = (each(Harm.removed, :painted), each("verify", "sync"))
-  operation = each(1..=more_operations_than_a_restore)
   with_harmed_shot(harm, () => {
-    if kill_at(operation, "reshoot 2 b.jpg") { expect operation < more_operations_than_a_restore }
+    _ = kill_anywhere(:change, "reshoot 2 b.jpg")
     is_restored = run_command("s {next}").exit_code == 0
     power_loss()
     _ = audit(lost: if is_restored { "" } else { "b" })
@@ -423,11 +420,10 @@ fn has_b() -> Bool {
 test "wherever an update is killed, no command deletes what's left of a lost picture"
     with scenarios {
   (killed, next) = (each("reshoot 2 b.jpg", "sync"), each("sync", "cut 2"))
-  operation = each(1..=more_operations_than_a_restore)
   with_shot(() => {
     _ = conform("capture a.jpg b.jpg --defer")
     if killed != "sync" { remove(picture_b) }
-    if kill_at(operation, killed) { expect operation < more_operations_than_a_restore }
+    _ = kill_anywhere(:change, killed)
     remove(picture_b)
     had_b = has_b()
     for command in [next, "verify", "clean"] {
@@ -451,10 +447,9 @@ test "whatever fails, a last copy at .next-frame isn't lost" with scenarios {
 }
 
 test "the draft of a killed capture is deleted once no picture is lost" with scenarios {
-  operation = each(1..=more_operations_than_a_restore)
   with_shot(() => {
     _ = conform("capture a.jpg")
-    if kill_at(operation, "capture b.jpg") { expect operation < more_operations_than_a_restore }
+    _ = kill_anywhere(:change, "capture b.jpg")
     _ = conform("capture c.jpg")
     expect names_in("s/pictures").all(name => name.ends_with(".jpg"))
   })
@@ -473,28 +468,16 @@ test "a picture that's put back by hand outlasts a power cut once it's marked" w
   })
 }
 
-const more_operations_than_status = 40
-
 test "status works while a picture is being restored" with scenarios {
-  operation = each(1..=more_operations_than_status)
   with_harmed_shot(:painted, () => {
-    (during, restore) = sim.pause_at_file_operation(
-      operation,
-      1m,
-      () => conform("status"),
-      _ => conform("reshoot 2 b.jpg"),
-    )
-    if restore is not none { expect operation < more_operations_than_status }
+    (during, _) = pause_anywhere(:status, () => conform("status"), () => conform("reshoot 2 b.jpg"))
     expect during.contains("ready: 1, 3\n") or during.contains("ready: 1-3\n")
   })
 }
 
 test "status takes a picture that's set aside just as it's read for a missing one" with scenarios {
-  operation = each(1..=more_operations_than_status)
   with_harmed_shot(:painted, () => {
-    (during, removal) =
-      sim.pause_at_file_operation(operation, 1m, () => conform("status"), _ => remove(picture_b))
-    if removal is not none { expect operation < more_operations_than_status }
+    (during, _) = pause_anywhere(:status, () => conform("status"), () => remove(picture_b))
     expect during.contains("ready: 1, 3\n")
   })
 }
@@ -513,15 +496,9 @@ test "a frame whose picture is missing is withdrawn without a new revision" with
 
 test "a file that the camera rewrites during its capture isn't kept under the wrong digest"
     with scenarios {
-  operation = each(1..=more_operations_than_a_restore)
   with_shot(() => {
-    (outcome, rewrite) = sim.pause_at_file_operation(
-      operation,
-      1m,
-      () => run_command("s capture a.jpg"),
-      _ => write_file("a.jpg", "z"),
-    )
-    if rewrite is not none { expect operation < more_operations_than_a_restore }
+    (outcome, _) =
+      pause_anywhere(:change, () => run_command("s capture a.jpg"), () => write_file("a.jpg", "z"))
     if outcome.exit_code == 0 {
       expect contents_of("s/playback") is "a" | "z"
       expect conform("verify") == "1 picture intact\n"

@@ -1,8 +1,7 @@
 // Helpers for tests that run the real main on a simulated machine.
 import file_details
 import io
-import sim
-import server/scenarios { CommandResult, kill, main_host, run_command, write_file }
+import server/scenarios { CommandResult, main_host, run_command, write_file }
 import ./main
 
 // The file of b.jpg, in a shot that captured it second.
@@ -56,21 +55,6 @@ pub fn remove(path: Str) { by_hand(() => io.Folder.open_to_edit("s").remove(path
 
 pub fn link_b(path: Str) {
   by_hand(() => file_details.make_hard_link_in(io.Folder.open_to_edit("s"), picture_b, path))
-}
-
-// Kills a command just before its nth file operation. Returns false if it didn't make that many.
-pub fn kill_at(operation: Int, command: Str, shot: Str = "s") -> Bool {
-  (_, killed) = sim.pause_at_file_operation(
-    operation,
-    1m,
-    () => run_command("{shot} {command}"),
-    _ => {
-      kill()
-      true
-    },
-  )
-
-  killed is not none
 }
 
 // The machine has the pictures a.jpg to e.jpg, which each hold their letter.

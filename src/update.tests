@@ -4,7 +4,8 @@ import server/scenarios {
   check_concurrent, main_host, power_loss, read_file, run_command, start_command, write_file,
 }
 import ./audits { audit, finished, read_shot }
-import ./studio { by_hand, contents_of, kill_at, names_in, with_camera, with_shot }
+import ./studio { by_hand, contents_of, names_in, with_camera, with_shot }
+import ./sweeps { kill_anywhere }
 
 // Edits of the shot "aabbcc".
 table Trial | command: Str        | outcome: Str {
@@ -29,13 +30,10 @@ test "whatever fails, the marks are true, and the edit is saved whole or not at 
   })
 }
 
-const more_operations_than_an_edit = 160
-
 test "a run doesn't mark what a killed one left unsynced" with scenarios {
-  operation = each(1..=more_operations_than_an_edit)
   with_shot(() => {
     _ = studio.conform("capture a.jpg b.jpg c.jpg --on 2")
-    if kill_at(operation, "insert 2 d.jpg") { expect operation < more_operations_than_an_edit }
+    _ = kill_anywhere(:change, "insert 2 d.jpg")
     letters = audit().letters
     _ = studio.conform("capture d.jpg --defer")
     power_loss()
@@ -44,10 +42,9 @@ test "a run doesn't mark what a killed one left unsynced" with scenarios {
 }
 
 test "after a kill, a newer edit links only the frames that differ from the disk" with scenarios {
-  operation = each(1..=more_operations_than_an_edit)
   with_shot(() => {
     _ = studio.conform("capture a.jpg b.jpg c.jpg d.jpg")
-    if kill_at(operation, "hold 1 1") { expect operation < more_operations_than_an_edit }
+    _ = kill_anywhere(:change, "hold 1 1")
     wanted = "{audit().letters[1..]}"
     shown = contents_of("s/playback")
     wrong =
@@ -69,28 +66,21 @@ test "a long update marks each batch as it goes" with scenarios {
 }
 
 test "a power cut between or within batches leaves true marks" with scenarios {
-  operation = each(1..=90) * 5
   with_shot(() => {
     _ = studio.conform("capture a.jpg --on 100")
-    if kill_at(operation, "reshoot 1-100 b.jpg") { expect operation < 450 }
+    _ = kill_anywhere(:batches, "reshoot 1-100 b.jpg")
     power_loss()
     _ = audit()
   })
 }
 
 test "an update that's killed while it frees a picture's links leaves true marks" with scenarios {
-  operation = each(1..=more_operations_than_an_edit)
   with_shot(() => {
     _ = studio.conform("capture a.jpg b.jpg --on 3")
 
     // Frame 2 finds b at the disk's limit. Frame 4 is to keep its link to b, and 5 and 6 aren't.
     FileControl.link_in.answer_next(:failed(:invalid))
-    if kill_at(operation, "move 1-2 5") {
-      expect operation < more_operations_than_an_edit
-    } else {
-      expect audit() == finished("abbbaa")
-    }
-
+    if not kill_anywhere(:change, "move 1-2 5") { expect audit() == finished("abbbaa") }
     _ = audit()
     power_loss()
     _ = audit()
@@ -190,13 +180,10 @@ test "whatever fails, init leaves no shot or an empty one, and can be run again"
   })
 }
 
-const more_operations_than_init = 60
-
 test "a shot isn't lost with a folder that a killed init left unsynced" with scenarios {
   shot = each("s", "film/scene/s")
-  operation = each(1..=more_operations_than_init)
   with_camera(() => {
-    if kill_at(operation, "init", shot) { expect operation < more_operations_than_init }
+    _ = kill_anywhere(:init, "init", shot)
     if read_file("{shot}/shot.json") is none { expect run_command("{shot} init").exit_code == 0 }
     expect run_command("{shot} capture a.jpg").exit_code == 0
     power_loss()
