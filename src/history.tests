@@ -1,7 +1,9 @@
 // Looking back, and going back, through the real main.
 import server/scenarios { check_concurrent, power_loss, read_file, run_command, write_file }
 import ./audits { audit, finished }
-import ./studio { conform, contents_of, picture_b, remove, stopped, with_old_shot, with_shot }
+import ./studio {
+  conform, contents_of, expect_no_crash, picture_b, remove, stopped, with_old_shot, with_shot,
+}
 import ./sweeps { pause_anywhere }
 
 test "history prints the headline of each saved edit, oldest first" with scenarios {
@@ -249,15 +251,7 @@ test "no number in the history makes a command crash" with scenarios {
   command = each("history", "sheet --at 4", "undo", "restore 6")
   with_edited_shot(() => {
     for step in ["redo", "restore 1"] { _ = conform(step) }
-    (before, after) = (read_file("s/shot.json") else "").cut_text(field)
-    rest = after else panic("it has no such field")
-    damaged = "{before}{field}{number}{rest[rest.skip(0, ascii_set("0123456789"))..]}"
-    write_file("s/shot.json", damaged)
-    outcome = run_command("s {command}")
-    if outcome.exit_code != 0 {
-      expect outcome.exit_code == 3 and outcome.stderr.contains("s/shot.json is damaged")
-      expect read_file("s/shot.json") == damaged
-    }
+    expect_no_crash(field, number, command)
   })
 }
 

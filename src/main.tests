@@ -1,7 +1,8 @@
 // Each command, through the real main.
 import server/scenarios { main_host, read_file, run_command, write_file }
 import ./studio {
-  conform, contents_of, names_in, picture_b, stopped, with_camera, with_shot, write_old_shot,
+  conform, contents_of, expect_no_crash, names_in, picture_b, stopped, with_camera, with_shot,
+  write_old_shot,
 }
 
 test "a new shot is empty and finished, and can't be started twice" with scenarios {
@@ -100,15 +101,7 @@ test "no number in shot.json makes a command crash" with scenarios {
   with_shot(() => {
     _ = conform("capture a.jpg --on 2")
     _ = conform("pin 1 oh")
-    (before, after) = (read_file("s/shot.json") else "").cut_text(field)
-    rest = after else panic("it has no such field")
-    damaged = "{before}{field}{number}{rest[rest.skip(0, ascii_set("0123456789"))..]}"
-    write_file("s/shot.json", damaged)
-    outcome = run_command("s {command}")
-    if outcome.exit_code != 0 {
-      expect outcome.exit_code == 3 and outcome.stderr.contains("s/shot.json is damaged")
-      expect read_file("s/shot.json") == damaged
-    }
+    expect_no_crash(field, number, command)
   })
 }
 

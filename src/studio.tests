@@ -1,7 +1,7 @@
 // Helpers for tests that run the real main on a simulated machine.
 import file_details
 import io
-import server/scenarios { CommandResult, main_host, run_command, write_file }
+import server/scenarios { CommandResult, main_host, read_file, run_command, write_file }
 import ./main
 
 // The file of b.jpg, in a shot that captured it second.
@@ -55,6 +55,20 @@ pub fn remove(path: Str) { by_hand(() => io.Folder.open_to_edit("s").remove(path
 
 pub fn link_b(path: Str) {
   by_hand(() => file_details.make_hard_link_in(io.Folder.open_to_edit("s"), picture_b, path))
+}
+
+// Puts a number in place of the one after `field` in shot.json, and runs a command. That has to
+// succeed, or else report the damage and leave the file as it is.
+pub fn expect_no_crash(field: Str, number: Int, command: Str) {
+  (before, after) = (read_file("s/shot.json") else "").cut_text(field)
+  rest = after else panic("it has no such field")
+  damaged = "{before}{field}{number}{rest[rest.skip(0, ascii_set("0123456789"))..]}"
+  write_file("s/shot.json", damaged)
+  outcome = run_command("s {command}")
+  if outcome.exit_code != 0 {
+    expect outcome.exit_code == 3 and outcome.stderr.contains("s/shot.json is damaged")
+    expect read_file("s/shot.json") == damaged
+  }
 }
 
 // The machine has the pictures a.jpg to e.jpg, which each hold their letter.
