@@ -6,17 +6,18 @@ import subprocess
 import sys
 from pathlib import Path
 
+from tool import command_line, conform
+
 if subprocess.run("strace -o /dev/null true", shell=True, capture_output=True).returncode != 0:
     Path(os.environ["SKIP_FILE"]).write_text("it needs strace")
     sys.exit()
 
 
-def conform(command, bad=(), calls="%file"):
+def with_faults(command, bad, calls="%file"):
     """The tool names a file from the shot's folder, or from the folder that it's in."""
     faults = [f"-P{name}" for path in bad for name in (path, os.path.basename(path))]
     strace = ["strace", "-f", "-o", "/dev/null", *faults, "-e", f"inject={calls}:error=EIO"]
-    words = [os.environ["PROGRAM"], "s", *command.split()]
-    return subprocess.run((strace if bad else []) + words, capture_output=True, text=True)
+    return subprocess.run(strace + command_line("s", command), capture_output=True, text=True)
 
 
 def marks():
@@ -30,29 +31,30 @@ def shown():
 
 for letter in "abc":
     Path(f"{letter}.jpg").write_text(letter)
-conform("init")
-conform("capture a.jpg b.jpg --on 2")
+conform("s", "init")
+conform("s", "capture a.jpg b.jpg --on 2")
 bad = ["pictures/000001-ca978112ca1bbdca.jpg", "playback/000001.jpg", "playback/000002.jpg"]
 
-outcome = conform("verify", bad)
+outcome = with_faults("verify", bad)
 assert outcome.returncode == 3 and f"unreadable: {bad[0]}" in outcome.stderr, outcome
 assert marks() == ([(3, 4)], False)
-assert "ready: 3-4\nnot ready: 1-2\n" in conform("status", bad).stdout
+assert "ready: 3-4\nnot ready: 1-2\n" in with_faults("status", bad).stdout
 
-outcome = conform("capture c.jpg", bad)
+outcome = with_faults("capture c.jpg", bad)
 assert outcome.returncode == 4 and all(path in outcome.stderr for path in bad), outcome
 assert marks() == ([(3, 5)], False) and shown() == "aabbc"
 
-outcome = conform("cut 1-2", bad)
+outcome = with_faults("cut 1-2", bad)
 assert outcome.returncode == 4 and all(path in outcome.stderr for path in bad[1:]), outcome
 assert marks() == ([(3, 3)], False) and shown() == "aac"
 
-assert conform("sync").returncode == 0
+conform("s", "sync")
 assert marks() == ([(1, 3)], True) and shown() == "bbc"
 
 # Capturing the picture again restores it if the disk lets its file be moved, and is saved if not.
-outcome = conform("insert 1 a.jpg", bad[:1])
+outcome = with_faults("insert 1 a.jpg", bad[:1])
 assert outcome.returncode == 4 and "isn't restored" in outcome.stderr, outcome
 assert marks() == ([(2, 4)], False)
-assert "moved 1 stray file" in conform("reshoot 1 a.jpg --defer", bad[:1], "openat2").stdout
-assert conform("sync").returncode == 0 and shown() == "abbc"
+assert "moved 1 stray file" in with_faults("reshoot 1 a.jpg --defer", bad[:1], "openat2").stdout
+conform("s", "sync")
+assert shown() == "abbc"

@@ -1,10 +1,10 @@
 #!/usr/bin/env python3
 """Checks what a history costs in space, and in CPU time, since scripts share the disk."""
 import json
-import os
 import resource
-import subprocess
 from pathlib import Path
+
+from tool import conform
 
 
 def cpu_seconds():
@@ -12,16 +12,15 @@ def cpu_seconds():
     return usage.ru_utime + usage.ru_stime
 
 
-def conform(shot, command):
+def cost_of(shot, command):
     start = cpu_seconds()
-    arguments = [os.environ["PROGRAM"], shot] + command.split()
-    subprocess.run(arguments, check=True, stdout=subprocess.DEVNULL)
+    conform(shot, command)
     return cpu_seconds() - start
 
 
 def capture(contents, options=""):
     Path("next.jpg").write_text(contents)
-    return conform("walk", f"capture next.jpg {options}")
+    return cost_of("walk", f"capture next.jpg {options}")
 
 
 def without_history(text):
@@ -37,7 +36,7 @@ conform("walk", "sync")
 manifest = Path("walk/shot.json")
 whole = manifest.read_text()
 assert len(whole) - len(without_history(whole)) < 2_000_000
-assert conform("walk", "undo") < 1
+assert cost_of("walk", "undo") < 1
 
 # The same capture is made again and again, with and without the history.
 timings = {whole: [], without_history(whole): []}

@@ -5,7 +5,8 @@ import os
 import subprocess
 from pathlib import Path
 
-CONFORM = [os.environ["PROGRAM"], "shot"]
+from tool import command_line, conform
+
 PICTURES = 200
 EXPOSURES = 50
 
@@ -25,34 +26,34 @@ def audit(wanted):
 names = [f"{number}.jpg" for number in range(PICTURES)]
 for name in names:
     Path(name).write_text(name)
-subprocess.run(CONFORM + ["init"], check=True)
-subprocess.run(CONFORM + ["capture", "--on", str(EXPOSURES)] + names, check=True)
+conform("shot", "init")
+conform("shot", f"capture --on {EXPOSURES} {' '.join(names)}")
 wanted = [name for name in names for _ in range(EXPOSURES)]
 assert audit(wanted)
 
 versions = [[], wanted]
-going_back = {10: (["undo"], 10), 11: (["redo"], 11), 12: (["restore", "2"], 2), 13: (["undo"], 13)}
+going_back = {10: ("undo", 10), 11: ("redo", 11), 12: ("restore 2", 2), 13: ("undo", 13)}
 interrupted = 0
 for turn in range(14):
     if turn in going_back:
         edit, revision = going_back[turn]
         wanted = versions[revision]
     elif turn % 2 == 0:
-        edit, wanted = ["hold", "1", "170"], wanted[:1] * 170 + wanted
+        edit, wanted = "hold 1 170", wanted[:1] * 170 + wanted
     else:
-        edit, wanted = ["cut", "1-230"], wanted[230:]
-    with subprocess.Popen(CONFORM + edit, stdout=subprocess.PIPE) as update:
+        edit, wanted = "cut 1-230", wanted[230:]
+    with subprocess.Popen(command_line("shot", edit), stdout=subprocess.PIPE) as update:
         # The first line says that the edit is saved, and each later one follows a batch.
         for _ in range(1 + turn):
             update.stdout.readline()
         update.kill()
     interrupted += not audit(wanted)
     versions.append(wanted)
-    history = subprocess.check_output(CONFORM + ["history"], text=True).splitlines()
+    history = conform("shot", "history").splitlines()
     assert [line.split()[-2] for line in history] == [f"{len(frames):,}" for frames in versions]
 
 assert interrupted > 0, "every update finished before its kill"
-subprocess.run(CONFORM + ["sync"], check=True)
+conform("shot", "sync")
 assert audit(wanted)
 assert [path.read_text() for path in sorted(Path("shot/pictures").iterdir())] == names
 assert sorted(os.listdir("shot")) == ["pictures", "playback", "shot.json"]

@@ -1,15 +1,11 @@
 #!/usr/bin/env python3
 """Rearranges holds that come near ext4's limit of 65,000 links to one file."""
 import os
-import subprocess
 from pathlib import Path
 
-CONFORM = [os.environ["PROGRAM"], "shot"]
+from tool import conform
+
 HOLD = 40_000
-
-
-def conform(*arguments):
-    subprocess.run(CONFORM + list(map(str, arguments)), check=True, stdout=subprocess.DEVNULL)
 
 
 def expect_shown(letters):
@@ -20,9 +16,9 @@ def expect_shown(letters):
 
 for letter in "ab":
     Path(f"{letter}.jpg").write_text(letter)
-conform("init")
-conform("capture", "a.jpg", "b.jpg", "--on", HOLD)
+conform("shot", "init")
+conform("shot", f"capture a.jpg b.jpg --on {HOLD}")
 
 # Each picture fills as many frames as before, but none of the same ones.
-conform("move", f"1-{HOLD}", HOLD + 1)
+conform("shot", f"move 1-{HOLD} {HOLD + 1}")
 expect_shown("b" * HOLD + "a" * HOLD)

@@ -1,18 +1,13 @@
 #!/usr/bin/env python3
 """Follows README.md's advice to a player, on a real disk, while two animators edit the shot."""
 import json
-import os
-import subprocess
 from concurrent.futures import ThreadPoolExecutor
 from pathlib import Path
 
-CONFORM = [os.environ["PROGRAM"], "shot"]
+from tool import conform
+
 PICTURES = 120
 TURNS = 15
-
-
-def conform(*arguments):
-    subprocess.run(CONFORM + list(arguments), check=True, stdout=subprocess.DEVNULL)
 
 
 def read_shot():
@@ -42,15 +37,15 @@ def play():
 def animate(*edits):
     for _ in range(TURNS):
         for edit in edits:
-            conform(*edit.split())
+            conform("shot", edit)
 
 
 # Each picture holds its own name.
 names = [f"{number}.jpg" for number in range(PICTURES)]
 for name in names:
     Path(name).write_text(name)
-conform("init")
-conform("capture", *names)
+conform("shot", "init")
+conform("shot", f"capture {' '.join(names)}")
 
 played = 0
 with ThreadPoolExecutor() as pool:
