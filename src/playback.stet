@@ -4,16 +4,12 @@ import io
 import ./edits { PictureId }
 import ./pictures { Stock }
 import ./plan { Links }
-import ./report
 import ./shots { Shot }
 import ./spans
+import ./staging { Route }
 import ./strays
 
 pub const folder_name = "playback"
-
-// A link is made under this name and renamed into place, so a player never finds a frame missing
-// while it's replaced. It's outside the playback folder, where a kill would leave it as an extra.
-const staged_link = ".next-frame"
 
 pub data TooManyLinks { id: PictureId, picture: Text }
 
@@ -31,6 +27,7 @@ pub type Playback {
   pub readonly links: Links,
   pub readonly foreign: List<Text>,
   pub readonly unknown: Unknown,
+  route: Route = :direct,  // nothing is staged until `prepare` has cleared .next-frame
 }
   claim every path in @foreign { path.starts_with("playback/") }
   claim every frame, _ in @links { frame >= 1 }
@@ -142,19 +139,14 @@ fn look_up_each(playback: io.Folder) -> Listing {
   found
 }
 
-// The file has just been found to be a link to a sound picture.
-pub spec fn is_spare(stock: Stock, path: Str) -> Bool {
-  last io.Folder.stat(_, at) returned some(file)
-    and at == path
-    and stock.picture_at(file) is not none
-}
+// Clears the way for new links.
+pub fn Playback.prepare(edit self, folder: io.Folder, stock: Stock) {
+  claim before io.Folder.remove(_, path, _) {
+    path == staging.file_name and staging.is_spare(stock, path)
+  }
 
-// Clears the way for new links. The one that a killed update left may be a picture's last copy, so
-// if that can't be looked up, it stays, and this returns false: no link can be staged.
-pub fn Playback.prepare(edit self, folder: io.Folder, stock: Stock) -> Bool {
-  claim before io.Folder.remove(_, path, _) { path == staged_link and is_spare(stock, path) }
   claim before strays.set_aside(_, paths) {
-    paths.all(path => path == staged_link or (old @foreign).has(path))
+    paths.all(path => path == staging.file_name or (old @foreign).has(path))
   }
 
   claim if succeeds {
@@ -166,36 +158,19 @@ pub fn Playback.prepare(edit self, folder: io.Folder, stock: Stock) -> Bool {
   claim identical(@links, old @links) and identical(@unknown, old @unknown)
 
   folder.make_folders(folder_name)
-  var in_the_way = copy @foreign, can_stage = true
-  left = folder.stat(staged_link) catch e {
-    if e.reason is not :denied | :other { fail e }
-    report.warn("{e.unquoted()}, so it's left as it is")
-    can_stage = false
-    none
-  }
-
-  if left is some(file) {
-    if stock.picture_at(file) is not none {
-      folder.remove(staged_link, durable: false)
-    } else if @foreign.has("{folder_name}/{staged_link}") {
-      strays.set_aside(folder, [staged_link])  // Both keep their name, so they need a folder each.
-    } else {
-      in_the_way.push(staged_link)
-    }
-  }
-
+  var in_the_way = copy @foreign
+  route = staging.clear(folder, stock, edit in_the_way)
   strays.set_aside(folder, in_the_way)
   @foreign.clear()
-  can_stage
+  @route = route
 }
 
-// Has a frame's file show the picture that the edit puts there. It's durable after `sync`. Unless
-// the link is staged, the frame's name has to be free.
-pub fn Playback.link(edit self, folder: io.Folder, shot: Shot, frame: Int, is_staged: Bool) {
+// Has a frame's file show the picture that the edit puts there. It's durable after `sync`.
+pub fn Playback.link(edit self, folder: io.Folder, shot: Shot, frame: Int) {
   // The frame's file is replaced by a link to its picture, and it's only recorded once that's done.
   claim before file_details.make_hard_link_in(_, from, at) {
     from == pictures.path_of(shot, shot.timeline.frames[frame - 1])
-      and at == if is_staged { staged_link } else { path_of(shot, frame) }
+      and at == if old @route == :staged { staging.file_name } else { path_of(shot, frame) }
   }
 
   claim before io.Folder.rename(_, from, to, _, _) {
@@ -203,7 +178,7 @@ pub fn Playback.link(edit self, folder: io.Folder, shot: Shot, frame: Int, is_st
   }
 
   claim before io.Folder.rename(_, from, to, _, _) {
-    from == staged_link and to.starts_with("playback/")
+    from == staging.file_name and to.starts_with("playback/")
   }
 
   claim if succeeds {
@@ -212,7 +187,15 @@ pub fn Playback.link(edit self, folder: io.Folder, shot: Shot, frame: Int, is_st
       and @links.get(frame) == shot.timeline.frames[frame - 1]
   }
 
-  claim if fails { @links.get(frame) == (old @links).get(frame) }
+  // Only the direct route takes the old file away first.
+  claim before Playback.unlink(_, _, _, touched) {
+    old @route == :direct and touched == frame and (old @links).has(frame)
+  }
+
+  claim if fails {
+    @links.get(frame) == if Playback.unlink returned _ { none } else { (old @links).get(frame) }
+  }
+
   claim every other: Int {
     other == frame or @links.get(other) == (old @links).get(other)
   }
@@ -222,17 +205,19 @@ pub fn Playback.link(edit self, folder: io.Folder, shot: Shot, frame: Int, is_st
   id = shot.timeline.frames[frame - 1]
   picture = pictures.path_of(shot, id)
   path = path_of(shot, frame)
+  is_staged = @route == :staged
+  if not is_staged and @links.has(frame) { @unlink(folder, shot, frame) }
   file_details.make_hard_link_in(
     folder,
     picture,
-    if is_staged { staged_link } else { path },
+    if is_staged { staging.file_name } else { path },
   ) catch e {
     // Both names are valid, so :invalid stands for EMLINK.
     if e.reason is :invalid { fail TooManyLinks { id, picture } }
     fail e
   }
 
-  if is_staged { folder.rename(staged_link, path, durable: false) }
+  if is_staged { folder.rename(staging.file_name, path, durable: false) }
   @links[frame] = id
 }
 

@@ -15,13 +15,25 @@ pub fn set_aside(folder: io.Folder, paths: [Text]) {
   destination = "{folder_name}/{number}"
   folder.make_folders(destination)
   for path in paths {
-    name = path.cut_last('/').1 else path
-    folder.rename_new(path, "{destination}/{name}", durable: false)
+    folder.rename_new(path, "{destination}/{name_of(path)}", durable: false)
   }
 
   folder.sync(destination)
   Console.print("moved {paths.size.with_noun("stray file", "stray files")} to {destination}")
 }
+
+// Adds a file to those that are about to be set aside together. If one of them has its name, it
+// needs a folder of its own, and is moved there at once.
+pub fn add_to_batch(folder: io.Folder, path: Str, edit batch: List<Text>) {
+  name = name_of(path)
+  if batch.any(other => name_of(other) == name) {
+    set_aside(folder, [path])
+  } else {
+    batch.push(path)
+  }
+}
+
+fn name_of(path: Str) -> Str { path.cut_last('/').1 else path }
 
 // Anything but a folder. Its path starts at the shot's folder.
 pub data Stray { path: Text, stat: io.Stat }

@@ -11,6 +11,7 @@ import ./playback { Playback }
 import ./report
 import ./rules
 import ./shots { FileType, Shot }
+import ./staging
 import ./strays
 import ./turns
 
@@ -135,11 +136,11 @@ fn conform(folder: io.Folder, take shot: Shot, is_deferred: Bool) {
 
   // No link is touched until the new edit's marks have replaced the old ones.
   claim before Playback.prepare(_, _, _) { publish returned _ }
-  claim before Playback.link(_, _, _, _, _) { publish returned _ }
+  claim before Playback.link(_, _, _, _) { publish returned _ }
   claim before Playback.unlink(_, _, _, _) { publish returned _ }
 
   // A frame isn't touched while shot.json marks it, so a kill at any point leaves true marks.
-  claim before Playback.link(_, _, _, frame, _) { is_unmarked(frame) }
+  claim before Playback.link(_, _, _, frame) { is_unmarked(frame) }
   claim before Playback.unlink(_, _, _, frame) { is_unmarked(frame) }
 
   // It deletes no stray.
@@ -151,7 +152,7 @@ fn conform(folder: io.Folder, take shot: Shot, is_deferred: Bool) {
   // picture.
   claim before io.Folder.remove(_, path, _) {
     path.starts_with("playback/")
-      or (last pictures.take_synced_stock returned sound and playback.is_spare(sound, path))
+      or (last pictures.take_synced_stock returned sound and staging.is_spare(sound, path))
   }
 
   // An update that's neither deferred nor cut short leaves the sequence finished.
@@ -181,7 +182,7 @@ fn conform(folder: io.Folder, take shot: Shot, is_deferred: Bool) {
 
 fn relink(folder: io.Folder, shot: Shot, stock: pictures.Stock, edit shown: Playback) {
   // A frame that was found right, and so is marked ready, is left alone.
-  claim before Playback.link(_, _, _, touched, _) {
+  claim before Playback.link(_, _, _, touched) {
     not plan.matches(shot.timeline.frames, old shown.links, touched)
   }
 
@@ -191,13 +192,13 @@ fn relink(folder: io.Folder, shot: Shot, stock: pictures.Stock, edit shown: Play
   }
 
   claim before io.Folder.remove(_, path, _) {
-    path.starts_with("playback/") or (path == ".next-frame" and playback.is_spare(stock, path))
+    path.starts_with("playback/") or (path == ".next-frame" and staging.is_spare(stock, path))
   }
 
   // Any other file is set aside before a link can take its name.
-  claim before Playback.link(_, _, _, _, _) { Playback.prepare returned _ }
+  claim before Playback.link(_, _, _, _) { Playback.prepare returned _ }
 
-  claim before Playback.link(_, _, _, touched, _) { is_unmarked(touched) }
+  claim before Playback.link(_, _, _, touched) { is_unmarked(touched) }
   claim before Playback.unlink(_, _, _, touched) { is_unmarked(touched) }
   claim if succeeds and shown.unknown.is_empty() and shot.timeline.frames.all(id => stock.has(id)) {
     last manifest.save(_, saved) returned _ and saved.finished
@@ -205,7 +206,7 @@ fn relink(folder: io.Folder, shot: Shot, stock: pictures.Stock, edit shown: Play
 
   // A file that couldn't be looked up isn't replaced. Neither that nor a lost picture holds up
   // another frame.
-  claim before Playback.link(_, _, _, touched, _) { not (old shown).is_blocked(shot, touched) }
+  claim before Playback.link(_, _, _, touched) { not (old shown).is_blocked(shot, touched) }
   claim if succeeds {
     last manifest.save(_, saved) returned _ and every at, id in shot.timeline.frames {
       saved.marks(at + 1) or not stock.has(id) or (old shown).is_blocked(shot, at + 1)
@@ -230,7 +231,7 @@ fn relink(folder: io.Folder, shot: Shot, stock: pictures.Stock, edit shown: Play
     every j in i + 1..stale.size { stale[i] < stale[j] }
   }
 
-  can_stage = shown.prepare(folder, stock)
+  shown.prepare(folder, stock)
   unlink_each(folder, shot, edit shown, leftovers)
 
   batch_size = max(min_batch_size, frames.size.ceil_div(max_batches))
@@ -255,12 +256,10 @@ fn relink(folder: io.Folder, shot: Shot, stock: pictures.Stock, edit shown: Play
       Console.print("linked {done} of {stale.size}")
     }
 
-    if not can_stage and shown.links.has(frame) { shown.unlink(folder, shot, frame) }
-
     // The frames that a picture is leaving may be using up its links. None of them is marked.
-    shown.link(folder, shot, frame, can_stage) catch playback.TooManyLinks(full) {
+    shown.link(folder, shot, frame) catch playback.TooManyLinks(full) {
       unlink_each(folder, shot, edit shown, plan.misplaced(frames, shown.links, full.id))
-      shown.link(folder, shot, frame, can_stage)
+      shown.link(folder, shot, frame)
     }
   }
 
