@@ -7,7 +7,7 @@ import ./manifest
 import ./other_shots { OtherShot, may_be_of_shot }
 import ./report
 import ./shots { Shot }
-import ./strays { Listing, Stray }
+import ./strays { Inventory, Stray }
 import ./turns
 
 pub data Incomplete {}
@@ -98,7 +98,7 @@ pub fn clean(place: cli.File) {
 fn is_in(others: [OtherShot], path: Str) -> Bool { others.any(other => other.has(path)) }
 
 // Starts with what's left untouched: the other shots, and the names that couldn't be looked up.
-fn Outcome.new(found: Listing, others: [OtherShot]) -> Outcome {
+fn Outcome.new(found: Inventory, others: [OtherShot]) -> Outcome {
   var outcome = Outcome { kept: found.unknown.keys() }
   for file in found.files {
     if is_in(others, file.path) { outcome.kept.push(file.path) }
@@ -152,7 +152,7 @@ fn delete_files(folder: io.Folder, shot: Shot, files: [Stray], edit outcome: Out
 
 // Removes a folder if it's empty, as even one that couldn't be listed may be. Each folder that's
 // left is synced, or else the shot's own is, so that a power cut doesn't bring the strays back.
-fn finish_folder(folder: io.Folder, found: Listing, path: Str) {
+fn finish_folder(folder: io.Folder, found: Inventory, path: Str) {
   if folder.remove_folder_if_empty(path, durable: path == strays.folder_name) { return }
   if found.unlisted.get(path) is some(e) { fail e }
   folder.sync(path)

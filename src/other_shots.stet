@@ -1,16 +1,16 @@
 // Finds the shots that lie in this one's strays folder, which `clean` has to leave whole.
 import ./manifest
 import ./pictures
-import ./strays { Listing }
+import ./strays { Inventory }
 
 // It has a file shot.json and a folder pictures. A name that couldn't be looked up may be either.
-spec fn may_be_shot(listed: Listing, top: Str) -> Bool {
+spec fn may_be_shot(listed: Inventory, top: Str) -> Bool {
   (listed.unknown.has("{top}/pictures") or listed.folders.has("{top}/pictures"))
     and (listed.unknown.has("{top}/shot.json")
       or any file in listed.files { file.path == "{top}/shot.json" and file.stat.kind == :file })
 }
 
-pub spec fn may_be_of_shot(listed: Listing, path: Str) -> Bool {
+pub spec fn may_be_of_shot(listed: Inventory, path: Str) -> Bool {
   any top in listed.folders {
     (path == top or path.starts_with("{top}/")) and may_be_shot(listed, top)
   }
@@ -21,7 +21,7 @@ pub data OtherShot { folder: Text, prefix: Text, is_certain: Bool }
 
 pub fn OtherShot.has(self, path: Str) -> Bool { path == @folder or path.starts_with(@prefix) }
 
-pub fn find(found: Listing) -> List<OtherShot> {
+pub fn find(found: Inventory) -> List<OtherShot> {
   claim every path: Text {
     result.any(shot => shot.has(path)) == may_be_of_shot(found, path)
   }

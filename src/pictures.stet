@@ -8,6 +8,7 @@ import file_trees
 import io
 import sha256
 import ./edits { PictureId }
+import ./lookups
 import ./report
 import ./shots { Digest, FileType, Picture, Shot, Stamp }
 import ./strays
@@ -102,7 +103,7 @@ pub fn take_stock(folder: io.Folder, edit shot: Shot) -> Stock {
     path = path_of(shot, id)
     edit picture = shot.pictures[at]
     checked = picture.checked.take()
-    file = look_up(folder, path) else continue
+    :found(file) = lookups.look_up(folder, path, :bad_file) else continue
     stamp = Stamp { size: file.size, modified: file.modified, inode: file.inode }
     if checked != stamp and not is_intact(folder, path, picture.sha256) { continue }
     picture.checked = stamp
@@ -136,6 +137,7 @@ pub spec fn are_synced(was: Shot, now: Shot) -> Bool {
   }
 }
 
+// A picture that can't be looked up counts as unreadable.
 pub fn is_intact(folder: io.Folder, path: Str, digest: Str) -> Bool {
   claim if succeeds {
     result == any io.Folder.read(_, from, _) returned contents {
@@ -150,19 +152,16 @@ pub fn is_intact(folder: io.Folder, path: Str, digest: Str) -> Bool {
       or any io.Folder.stat(_, at) returned found { at == path and found?.kind != :file }
   }
 
-  if look_up(folder, path)?.kind != :file { return false }
+  :found(file) = lookups.look_up(folder, path, :bad_file) else return false
+  if file.kind != :file { return false }
 
-  // `status` takes no lock, so a restore may have set the file aside since. :other is a bad sector.
-  contents = folder.read(path) catch io.Error { reason: :missing | :denied | :other, .. } {
-    return false
+  // `status` takes no lock, so an edit may have set the file aside since.
+  contents = folder.read(path) catch e {
+    if e.reason is :missing or lookups.is_bad_file(e) { return false }
+    fail e
   }
 
   digest_of(contents) == digest
-}
-
-// A picture that can't be looked up counts as unreadable. :other is a damaged inode.
-fn look_up(folder: io.Folder, path: Str) -> io.Stat? {
-  folder.stat(path) catch io.Error { reason: :denied | :other, .. } { none }
 }
 
 // The digest is in the name so that a picture left by a killed capture, whose number was never
@@ -201,7 +200,8 @@ pub fn keep(
   claim if succeeds {
     every id in ids {
       is_intact(_, path_of(shot, id), shot.picture(id).sha256) returned true
-        or (listed.has(id) and io.Folder.exists(path: path_of(shot, id)) failed)
+        or (listed.has(id)
+          and lookups.look_up(_, path_of(shot, id), :any_error) returned :failed(_))
         or io.Folder.save_new(path: path_of(shot, id)) returned _
     }
   }
@@ -230,24 +230,18 @@ pub fn keep(
     if is_intact(folder, path, digest) { continue }
     contents = read_source(sources[at])
     if digest_of(contents) != digest { fail io.error(sources[at].path(), :changed) }
-    is_taken = folder.exists(path) catch e {
-      if not listed.has(id) { fail e }
+    occupant = lookups.look_up(folder, path, :any_error)
+    if occupant is :failed(e) and not listed.has(id) { fail e }
 
-      // The disk may not let such a file be moved either, and that mustn't stop the edit.
-      write(folder, path, contents, is_taken: true) catch cause {
-        report.warn("{path} isn't restored: {cause.unquoted()}")
-      }
-
-      continue
+    {
+      if occupant is not :missing { strays.set_aside(folder, [path]) }
+      folder.save_new(path, contents, mode: read_only)
+    } catch e {
+      // The disk may not let a file be moved that it can't look up, and that mustn't stop the edit.
+      if occupant is not :failed(_) { fail e }
+      report.warn("{path} isn't restored: {e.unquoted()}")
     }
-
-    write(folder, path, contents, is_taken)
   }
-}
-
-fn write(folder: io.Folder, path: Str, contents: [u8], is_taken: Bool) {
-  if is_taken { strays.set_aside(folder, [path]) }
-  folder.save_new(path, contents, mode: read_only)
 }
 
 // Deletes the hidden drafts of killed saves. One from a restore may be its picture's last copy, so

@@ -2,6 +2,7 @@
 import file_details
 import io
 import ./edits { PictureId }
+import ./lookups
 import ./pictures { Stock }
 import ./plan { Links }
 import ./shots { Shot }
@@ -19,14 +20,12 @@ pub TooManyLinks is Shown {
   }
 }
 
-// The files that the disk couldn't look up, with the message for each one's path.
-pub type Unknown = Map<Text, Text>
-
-// `foreign` has the path of everything else that isn't a numbered link to a picture in stock.
+// `unknown` has the files that couldn't be looked up. `foreign` has the path of everything else
+// that isn't a numbered link to a picture in stock.
 pub type Playback {
   pub readonly links: Links,
   pub readonly foreign: List<Text>,
-  pub readonly unknown: Unknown,
+  pub readonly unknown: lookups.Failures,
   route: Route = :direct,  // nothing is staged until `prepare` has cleared .next-frame
 }
   claim every path in @foreign { path.starts_with("playback/") }
@@ -84,7 +83,7 @@ pub fn survey(folder: io.Folder, shot: Shot, stock: Stock) -> Playback {
   found
 }
 
-data Listing { entries: List<io.Entry> = [], unknown: Unknown = Map() }
+data Listing { entries: List<io.Entry> = [], unknown: lookups.Failures = Map() }
 
 fn list(folder: io.Folder) -> Listing {
   claim if succeeds {
@@ -101,7 +100,7 @@ fn list(folder: io.Folder) -> Listing {
 
   entries = folder.list(folder_name) catch e {
     if e.reason is :missing { return Listing {} }
-    if e.reason is :denied | :other { return look_up_each(folder.subfolder(folder_name)) }
+    if lookups.is_bad_file(e) { return look_up_each(folder.subfolder(folder_name)) }
     fail e
   }
 
@@ -127,13 +126,11 @@ fn look_up_each(playback: io.Folder) -> Listing {
 
   var found = Listing {}
   for name in playback.list_names() {
-    entry = playback.stat(name) catch e {
-      if e.reason is not :denied | :other { fail e }
-      found.unknown["{folder_name}/{name}"] = e.unquoted()
-      continue
+    match lookups.look_up(playback, name, :bad_file) {
+      :found(stat) => found.entries.push(io.Entry { name, stat })
+      :missing => {}
+      :failed(e) => found.unknown["{folder_name}/{name}"] = e
     }
-
-    if entry is some(stat) { found.entries.push(io.Entry { name, stat }) }
   }
 
   found

@@ -2,6 +2,7 @@
 // never finds a frame missing while it's replaced. It's outside the playback folder, where a kill
 // would leave it as an extra.
 import io
+import ./lookups
 import ./pictures { Stock }
 import ./report
 import ./strays
@@ -24,17 +25,13 @@ pub spec fn is_spare(stock: Stock, path: Str) -> Bool {
 // been set aside. What a killed update left there may be a picture's last copy, so only a spare
 // link is deleted.
 pub fn clear(folder: io.Folder, stock: Stock, edit batch: List<Text>) -> Route {
-  left = folder.stat(file_name) catch e {
-    if e.reason is not :denied | :other { fail e }
-    report.warn("{e.unquoted()}, so it's left as it is")
-    return :direct
-  }
-
-  if left is some(file) {
-    if stock.picture_at(file) is none {
-      strays.add_to_batch(folder, file_name, edit batch)
-    } else {
-      folder.remove(file_name, durable: false)
+  match lookups.look_up(folder, file_name, :bad_file) {
+    :missing => {}
+    :found(file) if stock.picture_at(file) is not none => folder.remove(file_name, durable: false)
+    :found(_) => strays.add_to_batch(folder, file_name, edit batch)
+    :failed(e) => {
+      report.warn("{e.unquoted()}, so it's left as it is")
+      return :direct
     }
   }
 

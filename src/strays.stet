@@ -1,6 +1,7 @@
 // A file that the tool doesn't recognize may be somebody's only copy of a picture. So when one is
 // in the way, it's moved here, and only `clean` removes it.
 import io
+import ./lookups
 
 pub const folder_name = "strays"
 
@@ -39,14 +40,14 @@ fn name_of(path: Str) -> Str { path.cut_last('/').1 else path }
 pub data Stray { path: Text, stat: io.Stat }
 
 // What's in the strays folder, at any depth.
-pub data Listing {
+pub data Inventory {
   files: List<Stray> = [],                // in order of path
   folders: List<Text> = [],               // each comes after the one that it's in
-  unknown: Map<Text, io.Error> = Map(),   // names that couldn't be looked up
+  unknown: lookups.Failures = Map(),      // names that couldn't be looked up
   unlisted: Map<Text, io.Error> = Map(),  // folders that couldn't be listed
 }
 
-spec fn Listing.is_confined(self) -> Bool {
+spec fn Inventory.is_confined(self) -> Bool {
   @files.all(file => file.path.starts_with("strays/")) and @folders.all(path => is_within(path))
 }
 
@@ -54,10 +55,10 @@ spec fn is_within(path: Str) -> Bool { path == "strays" or path.starts_with("str
 
 // It follows no link. It looks up each name by itself, since `Folder.walk` would give up on a whole
 // folder for one that fails.
-pub fn survey(folder: io.Folder) -> Listing {
+pub fn survey(folder: io.Folder) -> Inventory {
   claim if succeeds { result.is_confined() }
 
-  var found = Listing {}
+  var found = Inventory {}
   top = folder.stat(folder_name) else return found
   if top.kind != :folder { fail folder.error(folder_name, :not_folder) }
 
@@ -73,13 +74,12 @@ pub fn survey(folder: io.Folder) -> Listing {
       invariant found.is_confined() and pending.all(path => is_within(path))
 
       path = "{parent}/{name}"
-      entry = folder.stat(path) catch e {
-        found.unknown[path] = e
-        continue
+      match lookups.look_up(folder, path, :any_error) {
+        :found(stat) if stat.kind == :folder => pending.push(path)
+        :found(stat) => found.files.push(Stray { path, stat })
+        :missing => {}
+        :failed(e) => found.unknown[path] = e
       }
-
-      stat = entry else continue
-      if stat.kind == :folder { pending.push(path) } else { found.files.push(Stray { path, stat }) }
     }
   }
 

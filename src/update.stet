@@ -175,7 +175,7 @@ fn conform(folder: io.Folder, take shot: Shot, is_deferred: Bool) {
     }
   }
 
-  var reasons = shown.unknown.values()
+  var reasons = shown.unknown.values().map(e => e.unquoted())
   stock.check_has(shot, shot.timeline.frames) catch e { reasons.insert(0, "{e}") }
   if not reasons.is_empty() { fail Unfinished { reason: reasons.join("; ") } }
 }
