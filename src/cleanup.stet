@@ -4,9 +4,8 @@ import io
 import printf
 import ./last_copies
 import ./manifest
-import ./other_shots { OtherShot, may_be_of_shot }
+import ./other_shots { Others, may_be_of_shot }
 import ./report
-import ./shots { Shot }
 import ./strays { Inventory, Stray }
 import ./turns
 
@@ -16,6 +15,7 @@ pub Incomplete is Shown {
   fn text(self) -> Text { "the strays folder couldn't be emptied" }
 }
 
+// What `clean` prints. Any of the `errors` makes it fail, and `advice` doesn't.
 data Outcome {
   deleted: Int = 0,
   kept: List<Text> = [],
@@ -48,20 +48,20 @@ pub fn clean(place: cli.File) {
 
   // It deletes nothing of another shot's.
   claim before io.Folder.remove(_, removed, _) {
-    last strays.survey returned listed and not may_be_of_shot(listed, removed)
+    last strays.survey returned found and not may_be_of_shot(found, removed)
   }
 
   claim before io.Folder.remove_folder_if_empty(_, removed, _) {
-    last strays.survey returned listed and not may_be_of_shot(listed, removed)
+    last strays.survey returned found and not may_be_of_shot(found, removed)
   }
 
   // Its own strays are all the files that it found, apart from those.
   claim before last_copies.find(_, _, own) {
-    last strays.survey returned listed
+    last strays.survey returned found
       and (every file in own {
-        listed.files.has(file) and not may_be_of_shot(listed, file.path)
+        found.files.has(file) and not may_be_of_shot(found, file.path)
       })
-      and every file in listed.files { own.has(file) or may_be_of_shot(listed, file.path) }
+      and every file in found.files { own.has(file) or may_be_of_shot(found, file.path) }
   }
 
   // It never deletes the last copy of a picture, and only counts on a copy among its own strays.
@@ -82,67 +82,36 @@ pub fn clean(place: cli.File) {
   folder = io.Folder.open_to_edit(place.path())
   _lock = turns.wait(folder, place.text())
   shot = manifest.load(folder).shot
-  found = strays.survey(folder)
-  others = other_shots.find(found)
-  var outcome = Outcome(found, others)
-  delete_files(folder, shot, found.files.filter(file => not is_in(others, file.path)), edit outcome)
-  for _, inner in reverse found.folders {
-    if is_in(others, inner) { continue }
-    finish_folder(folder, found, inner) catch e { outcome.errors.push(e) }
+  (own, others) = other_shots.separate(strays.survey(folder))
+  spared = last_copies.find(folder, shot, own.files)
+
+  var outcome = Outcome {}
+  outcome.note_other_shots(others)
+  for path, e in own.unknown { outcome.note_failure(path, e) }
+  outcome.note_spared(spared)
+  delete_files(folder, own.files, spared, edit outcome)
+  for _, inner in reverse own.folders {
+    finish_folder(folder, own, inner) catch e { outcome.errors.push(e) }
   }
 
   outcome.print()
   if not outcome.errors.is_empty() { fail Incomplete {} }
 }
 
-fn is_in(others: [OtherShot], path: Str) -> Bool { others.any(other => other.has(path)) }
-
-// Starts with what's left untouched: the other shots, and the names that couldn't be looked up.
-fn Outcome.new(found: Inventory, others: [OtherShot]) -> Outcome {
-  var outcome = Outcome { kept: found.unknown.keys() }
-  for file in found.files {
-    if is_in(others, file.path) { outcome.kept.push(file.path) }
-  }
-
-  for other in others {
-    verb = if other.is_certain { "is" } else { "may be" }
-    outcome.advice.push("{other.folder} {verb} another shot, so it's left whole")
-  }
-
-  // Damage inside another shot is no failure, since none of it was to be deleted.
-  certain = others.filter(other => other.is_certain)
-  for path, e in found.unknown {
-    if is_in(certain, path) { outcome.advice.push(e.unquoted()) } else { outcome.errors.push(e) }
-  }
-
-  for path, e in found.unlisted {
-    if is_in(others, path) { outcome.advice.push(e.unquoted()) }
-  }
-
-  outcome
-}
-
-fn delete_files(folder: io.Folder, shot: Shot, files: [Stray], edit outcome: Outcome) {
-  claim if outcome.errors.is_empty() {
-    last last_copies.find(_, _, own) returned spared and are_deleted(own, spared)
-  }
-
-  spared = last_copies.find(folder, shot, files)
-  for path, reason in spared {
-    outcome.kept.push(path)
-    match reason {
-      :copy_of(picture) => outcome.advice.push("{path} may be the last good copy of {picture}")
-      :unreadable(e) => outcome.errors.push(e)
-    }
-  }
+fn delete_files(
+  folder: io.Folder,
+  files: [Stray],
+  spared: Map<Text, last_copies.Reason>,
+  edit outcome: Outcome,
+) {
+  claim if outcome.errors.is_empty() { are_deleted(files, spared) }
 
   for done, file in files {
     invariant if outcome.errors.is_empty() { are_deleted(files[..done], spared) }
 
     if spared.has(file.path) { continue }
     folder.remove(file.path, durable: false) catch e {
-      outcome.kept.push(file.path)
-      outcome.errors.push(e)
+      outcome.note_failure(file.path, e)
       continue
     }
 
@@ -156,6 +125,34 @@ fn finish_folder(folder: io.Folder, found: Inventory, path: Str) {
   if folder.remove_folder_if_empty(path, durable: path == strays.folder_name) { return }
   if found.unlisted.get(path) is some(e) { fail e }
   folder.sync(path)
+}
+
+// Damage inside another shot is no failure, since none of it was to be deleted.
+fn Outcome.note_other_shots(edit self, others: Others) {
+  @kept.extend(others.paths)
+  for other in others.shots {
+    verb = if other.is_certain { "is" } else { "may be" }
+    @advice.push("{other.folder} {verb} another shot, so it's left whole")
+  }
+
+  for e in others.damage { @advice.push(e.unquoted()) }
+}
+
+fn Outcome.note_spared(edit self, spared: Map<Text, last_copies.Reason>) {
+  for path, reason in spared {
+    match reason {
+      :copy_of(picture) => {
+        @kept.push(path)
+        @advice.push("{path} may be the last good copy of {picture}")
+      }
+      :unreadable(e) => @note_failure(path, e)
+    }
+  }
+}
+
+fn Outcome.note_failure(edit self, path: Str, error: io.Error) {
+  @kept.push(path)
+  @errors.push(error)
 }
 
 fn Outcome.print(self) {
