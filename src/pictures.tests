@@ -1,44 +1,14 @@
 // Pictures and frames that something other than the tool has changed.
 import system { FakeDisk }
-import server/scenarios { main_host, power_loss, read_file, run_command, write_file }
+import server/scenarios { power_loss, read_file, run_command, write_file }
 import ./audits { audit, finished }
+import ./harms { Harm, Tampering, has_b, make_unreadable, tamper, with_harmed_shot }
 import ./studio {
   by_hand, conform, contents_of, link_b, names_in, picture_b, remove, stopped, with_shot,
 }
 import ./sweeps { kill_anywhere, pause_anywhere }
 
 const digits = ascii_set("0123456789")
-
-// A change to picture b. A paint program writes over its frame, `exiftool -P` puts a new file in
-// its place, and decay leaves its size and time as they were.
-data Tampering { contents: Text = "x", is_new_file: Bool = false, keeps_time: Bool = false }
-
-fn tamper(how: Tampering) {
-  by_hand(() => {
-    picture = system.any_path("s/{picture_b}")
-    before = io.stat(picture) else panic("it's missing")
-    file_details.chmod(picture, 0o644)
-    if how.is_new_file {
-      io.save(picture, how.contents)
-    } else {
-      io.open_to_write(picture).write_at(0, how.contents)
-    }
-
-    if how.keeps_time {
-      file_details.set_times(picture, before.modified, before.modified)
-    }
-
-    io.sync(picture)
-  })
-}
-
-fn make_unreadable(frame: Path) {
-  by_hand(() => {
-    file = io.open(frame)
-    file_details.chmod(frame, 0)
-    file.sync()
-  })
-}
 
 test "a frame that's deleted by hand isn't ready until it's linked again" with scenarios {
   with_shot(() => {
@@ -58,47 +28,6 @@ test "a frame that's the last link to its picture is set aside, and restores it"
       == stopped(3, "failed: missing, altered or unreadable: {picture_b}")
     _ = conform("capture s/strays/1/000002.jpg")
     expect conform("verify") == "2 pictures intact\n"
-  })
-}
-
-test "a killed update's link that's the last copy of a picture is set aside" with scenarios {
-  with_shot(() => {
-    _ = conform("capture a.jpg --on 4 --defer")
-    _ = conform("capture b.jpg --on 2 --defer")
-    link_b(".next-frame")
-    remove(picture_b)
-    outcome = run_command("s sync")
-    expect outcome.stdout
-      == "edit 2 (capture): 6 frames\nmoved 1 stray file to strays/1\nlinked 4, removed 0\n"
-    expect outcome.exit_code == 4 and outcome.stderr.contains("missing")
-
-    cleaned = run_command("s clean")
-    expect cleaned.exit_code == 0
-      and cleaned.stdout == "kept strays/1/.next-frame\ndeleted 0 stray files\n"
-
-    // It needs the shot's extension before an edit takes it.
-    expect run_command("s reshoot 5-6 s/strays/1/.next-frame").exit_code == 1
-    write_file("kept.jpg", studio.read_link("s/strays/1/.next-frame"))
-    expect conform("reshoot 5-6 kept.jpg")
-      == "edit 3 (reshoot 5-6): 6 frames\nlinked 2, removed 0\n"
-    expect audit() == finished("aaaabb")
-  })
-}
-
-test "what's at .next-frame is counted with the other strays, unless it's a spare link"
-    with scenarios {
-  (is_spare, other, moved) = each(
-    (true, "x", "moved 1 stray file to strays/1\n"),
-    (false, "x", "moved 2 stray files to strays/1\n"),
-    (false, ".next-frame", "moved 1 stray file to strays/1\nmoved 1 stray file to strays/2\n"),
-  )
-  with_shot(() => {
-    _ = conform("capture a.jpg b.jpg")
-    if is_spare { link_b(".next-frame") } else { write_file("s/.next-frame", "b") }
-    write_file("s/playback/{other}", "x")
-    expect conform("sync") == "edit 1 (capture): 2 frames\n{moved}linked 0, removed 0\n"
-    expect (read_file("s/strays/1/.next-frame") == "b") == not is_spare
-    expect not names_in("s").has(".next-frame") and audit() == finished("ab")
   })
 }
 
@@ -179,104 +108,6 @@ test "a picture that can't be read isn't ready, and doesn't hide an altered one"
   })
 }
 
-// From now on, the disk fails to look up just these files of the shot's.
-fn break_lookups(paths: [Str]) {
-  main_host().edit_disk(disk => { disk.denied = paths.map(path => "s/{path}") })
-}
-
-test "a picture that can't be looked up counts as unreadable" with scenarios {
-  with_shot(() => {
-    _ = conform("capture b.jpg a.jpg --on 2")
-    first = "pictures/000001-3e23e8160039594a.jpg"
-    break_lookups([first])
-    expect run_command("s verify") == stopped(3, "failed: missing, altered or unreadable: {first}")
-    expect audits.read_shot().ready == [3, 4]
-    expect conform("status").ends_with("ready: 3-4\nnot ready: 1-2\nunfinished: run sync\n")
-    expect run_command("s capture c.jpg").exit_code == 4
-    expect audit(lost: "b").ready_count == 3
-    _ = conform("cut 1-2")
-    expect audit(lost: "b") == finished("aac")
-  })
-}
-
-test "a file in playback/ that can't be looked up is left, and named" with scenarios {
-  with_shot(() => {
-    _ = conform("capture a.jpg b.jpg")
-    break_lookups(["playback/000001.jpg"])
-    expect run_command("s reshoot 1-2 c.jpg") == scenarios.CommandResult {
-      exit_code: 4,
-      stdout: "edit 2 (reshoot 1-2): 2 frames\nlinked 1, removed 0\n",
-      stderr: "conform: unfinished: s/playback/000001.jpg: access is denied. "
-        + "The edit is saved: mend that, and run sync\n",
-    }
-
-    expect audits.read_shot().ready == [2] and not audit().is_finished
-    break_lookups([])
-    expect contents_of("s/playback") == "ac"
-  })
-}
-
-// Each kind of file that a command may meet in the shot "aabb", and the picture that it is.
-table Spot | path: Str | letter: Str = "" {
-  picture  | picture_b | "b"
-  draft    | "pictures/.000009-0.jpg.0123456789abcdef.saving~"
-  frame_1  | "playback/000001.jpg"
-  frame_4  | "playback/000004.jpg"
-  frame_5  | "playback/000005.jpg"
-  junk     | "playback/Thumbs.db"
-  staged   | ".next-frame"
-  stray    | "strays/1"
-}
-
-test "whichever files can't be looked up, they're left as they are, and just the rest get ready"
-    with scenarios {
-  bad = [each(Spot.all), each(Spot.all)]
-  (command, letters) = each(
-    ("sync", "aabb"),
-    ("capture c.jpg b.jpg", "aabbcb"),
-    ("move 1-2 3", "bbaa"),
-    ("cut 1", "abb"),
-    ("undo", ""),
-  )
-  if Int(bad[0]) > Int(bad[1]) { return }
-  with_shot(() => {
-    _ = conform("capture a.jpg b.jpg --on 2")
-    for spot in [Spot.draft, :frame_5, :junk, :staged, :stray] { write_file("s/{spot.path}", "x") }
-    before = bad.map(spot => studio.read_link(system.any_path("s/{spot.path}")))
-    paths = bad.map(spot => spot.path)
-    break_lookups(paths)
-
-    expect run_command("s verify").exit_code == if bad.has(:picture) { 3 } else { 0 }
-    expect audits.read_shot().ready == sound_frames("aabb", bad)
-    expect conform("status").ends_with("unfinished: run sync\n")
-
-    outcome = run_command("s {command}")
-    in_the_way = bad.filter(spot => {
-      spot.path.starts_with("playback/") or (spot == :picture and letters.contains("b"))
-    })
-
-    expect outcome.exit_code == if in_the_way.is_empty() { 0 } else { 4 }
-    expect in_the_way.all(spot => outcome.stderr.contains(spot.path))
-    expect audits.read_shot().ready == sound_frames(letters, bad)
-
-    break_lookups([])
-    state = audit()
-    expect state.letters == letters and state.is_finished == in_the_way.is_empty()
-    expect bad.map(spot => studio.read_link(system.any_path("s/{spot.path}"))) == before
-    _ = conform("sync")
-    expect audit() == finished(letters)
-  })
-}
-
-// The frames of an edit whose picture and file can both be looked up.
-fn sound_frames(letters: Str, bad: [Spot]) -> List<Int> {
-  List.filled_by(letters.size, at => at + 1).filter(frame => {
-    bad.all(spot => {
-      spot.letter != letters[frame - 1..frame] and spot.path != "playback/{frame.zero_pad(6)}.jpg"
-    })
-  })
-}
-
 test "a read error means that a picture isn't intact"
     with Fs, Disk, FileInfo, FileControl = FakeDisk.new() {
   Fs.files["s/a.jpg"] = ['a']
@@ -284,29 +115,6 @@ test "a read error means that a picture isn't intact"
   Fs.read.answer_next(:failed(:other))
   expect not is_intact(folder, "a.jpg", digest_of("a"))
   expect is_intact(folder, "a.jpg", digest_of("a"))
-}
-
-// `leaves` is what reading frame 2 gives afterward.
-table Harm   | leaves: Str {
-  removed    | "b"
-  painted    | "x"
-  decayed    | "x"
-  unreadable | "access is denied"
-}
-
-// Makes the shot "abc", and then harms picture b behind the tool's back.
-fn with_harmed_shot(harm: Harm, scene: fn()) {
-  with_shot(() => {
-    _ = conform("capture a.jpg b.jpg c.jpg")
-    match harm {
-      :removed => remove(picture_b)
-      :painted => tamper(Tampering {})
-      :decayed => tamper(Tampering { keeps_time: true })
-      :unreadable => make_unreadable("s/playback/000002.jpg")
-    }
-
-    scene()
-  })
 }
 
 test "whatever the harm, verify withdraws those frames, and the rest can be edited" with scenarios {
@@ -407,16 +215,6 @@ test "a run doesn't trust a picture that a killed restore left unsynced" with sc
   })
 }
 
-// Whether any file of the shot's holds picture b, whatever its name.
-fn has_b() -> Bool {
-  by_hand(() => {
-    shot = io.Folder.open_to_read("s")
-    shot
-      .walk("", _ => true)
-      .any(entry => entry.stat.kind == :file and shot.read_text(entry.name) == "b")
-  })
-}
-
 test "wherever an update is killed, no command deletes what's left of a lost picture"
     with scenarios {
   (killed, next) = (each("reshoot 2 b.jpg", "sync"), each("sync", "cut 2"))
@@ -430,19 +228,6 @@ test "wherever an update is killed, no command deletes what's left of a lost pic
       _ = run_command("s {command}")
       expect has_b() == had_b
     }
-  })
-}
-
-test "whatever fails, a last copy at .next-frame isn't lost" with scenarios {
-  with_shot(() => {
-    _ = conform("capture a.jpg b.jpg --defer")
-    link_b(".next-frame")
-    _ = conform("sync --defer")  // This syncs the link, which a power cut would otherwise take.
-    remove(picture_b)
-    _ = simulate(() => run_command("s sync"))
-    expect run_command("s sync").exit_code == 4
-    power_loss()
-    expect has_b()
   })
 }
 
