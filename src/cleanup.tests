@@ -5,6 +5,7 @@ import server/scenarios {
   CommandResult, check_concurrent, main_host, power_loss, read_file, run_command, write_file,
 }
 import ./audits { audit, finished }
+import ./harms { Harm, with_harmed_shot }
 import ./studio { by_hand, conform, contents_of, names_in, picture_b, remove, stopped, with_shot }
 import ./sweeps { kill_anywhere }
 
@@ -150,6 +151,17 @@ test "a stray that can't be read is kept if it could be a lost picture" with sce
     expect outcome.exit_code == 3
     expect outcome.stdout.lines()
       == ["kept strays/1/000003.jpg", "kept strays/1/000004.jpg", "deleted 1 stray file"]
+  })
+}
+
+test "whatever the harm, clean keeps a stray that has the picture's bytes" with scenarios {
+  (harm, is_known) = (each(Harm.all), each(true, false))
+  with_harmed_shot(harm, () => {
+    if is_known { expect run_command("s verify").exit_code == 3 }
+    for letter in ["a", "b", "x"] { write_file("s/strays/{letter}", letter) }
+    outcome = run_command("s clean")
+    expect (outcome.exit_code, outcome.stdout) == (0, "kept strays/b\ndeleted 2 stray files\n")
+    expect contents_of("s/strays") == "b"
   })
 }
 

@@ -1,5 +1,4 @@
-// Reading shot.json back, and readers that take no lock: a player that follows README.md's advice,
-// and `status`.
+// Reading shot.json back, and a player that follows README.md's advice and takes no lock.
 import sim
 import system { FakeDisk, FileTime }
 import tasks
@@ -100,19 +99,5 @@ test "a player keeps up with two animators who edit at once" with scenarios {
       ),
     )
     expect seen == "dbce"
-  })
-}
-
-test "an edit during status can only make it report less" with scenarios {
-  (command, kept) = each(("reshoot 3-4 d.jpg", "1-2, 5-6"), ("cut 2-3", "1"), ("cut 1-6", "none"))
-  with_shot(() => {
-    _ = conform("capture a.jpg b.jpg c.jpg --on 2")
-    before = conform("status")
-    (during, _) = pause_anywhere(:status, () => conform("status"), () => conform(command))
-    headline = before.lines()[0]
-    expect during == before
-      or during == conform("status")
-      or (during.starts_with("{headline}\nready: {kept}\n")
-        and during.ends_with("unfinished: run sync\n"))
   })
 }

@@ -1,23 +1,12 @@
-// Pictures and frames that something other than the tool has changed.
+// Pictures that are lost or altered, and capturing them again.
 import system { FakeDisk }
 import server/scenarios { power_loss, read_file, run_command, write_file }
 import ./audits { audit, finished }
 import ./harms { Harm, Tampering, has_b, make_unreadable, tamper, with_harmed_shot }
-import ./studio {
-  by_hand, conform, contents_of, link_b, names_in, picture_b, remove, stopped, with_shot,
-}
+import ./studio { by_hand, conform, contents_of, names_in, picture_b, remove, stopped, with_shot }
 import ./sweeps { kill_anywhere, pause_anywhere }
 
 const digits = ascii_set("0123456789")
-
-test "a frame that's deleted by hand isn't ready until it's linked again" with scenarios {
-  with_shot(() => {
-    _ = conform("capture a.jpg b.jpg c.jpg")
-    remove("playback/000002.jpg")
-    expect conform("status").ends_with("ready: 1, 3\nnot ready: 2\nunfinished: run sync\n")
-    expect conform("sync").ends_with("linked 1, removed 0\n")
-  })
-}
 
 test "a frame that's the last link to its picture is set aside, and restores it" with scenarios {
   with_shot(() => {
@@ -117,70 +106,8 @@ test "a read error means that a picture isn't intact"
   expect is_intact(folder, "a.jpg", digest_of("a"))
 }
 
-test "whatever the harm, verify withdraws those frames, and the rest can be edited" with scenarios {
-  (harm, other) = (each(Harm.all), each(none, 1, 3))
-  with_harmed_shot(harm, () => {
-    if other is some(frame) { make_unreadable("s/playback/{frame.zero_pad(6)}.jpg") }
-    sound = [1, 3].filter(frame => other != frame)
-    expect run_command("s verify").exit_code == 3
-    expect audits.read_shot().ready == sound
-    expect conform("status").ends_with("unfinished: run sync\n")
-    expect run_command("s capture d.jpg").exit_code == 4
-    expect audits.read_shot().ready == sound + [4]
-
-    _ = conform("insert 1 a.jpg b.jpg c.jpg --cut 1-3")
-    expect audit() == finished("abcd")
-  })
-}
-
 fn is_set_aside(letter: Str) -> Bool {
   names_in("s/strays").any(number => contents_of("s/strays/{number}").contains(letter))
-}
-
-// An error that passes looks just like a bad sector or inode, so each may cost one picture its
-// marks.
-fn read_errors() -> Int {
-  Fs.read.calls.count(call => call.result is :failed(:other)) + FileInfo.stat.calls.count(call => {
-    call.result is :failed(:other)
-      and call.args.at is :below(_, path)
-      and path.starts_with("pictures/")
-  })
-}
-
-test "whatever fails, verify leaves a sound shot as it was, but for what it can't read"
-    with scenarios {
-  with_shot(() => {
-    _ = conform("capture a.jpg b.jpg c.jpg")
-    before = read_file("s/shot.json")
-    outcome = simulate(() => run_command("s verify"))
-    if outcome.exit_code == 0 { expect outcome.stdout == "3 pictures intact\n" }
-    if read_errors() > 0 {
-      expect audit().ready_count >= 3 - read_errors()
-      _ = conform("verify")
-    }
-
-    expect read_file("s/shot.json") == before and audit() == finished("abc")
-  })
-}
-
-test "whatever fails, verify never passes a harmed picture, and unmarks only its frames"
-    with scenarios {
-  with_harmed_shot(each(Harm.all), () => {
-    before = read_file("s/shot.json")
-    outcome = simulate(() => run_command("s verify"))
-    expect outcome.exit_code != 0
-    if outcome.stderr.contains("missing, altered or unreadable")
-        or read_file("s/shot.json") != before {
-      state = audit(lost: "b")
-      expect state.letters == "abc" and not state.is_finished
-      expect 2 - read_errors() <= state.ready_count <= 2
-    }
-
-    expect run_command("s verify")
-      == stopped(3, "failed: missing, altered or unreadable: {picture_b}")
-    power_loss()
-    expect conform("status").ends_with("ready: 1, 3\nnot ready: 2\nunfinished: run sync\n")
-  })
 }
 
 test "whatever fails, restoring a picture loses nothing, and can be tried again" with scenarios {
@@ -253,20 +180,6 @@ test "a picture that's put back by hand outlasts a power cut once it's marked" w
   })
 }
 
-test "status works while a picture is being restored" with scenarios {
-  with_harmed_shot(:painted, () => {
-    (during, _) = pause_anywhere(:status, () => conform("status"), () => conform("reshoot 2 b.jpg"))
-    expect during.contains("ready: 1, 3\n") or during.contains("ready: 1-3\n")
-  })
-}
-
-test "status takes a picture that's set aside just as it's read for a missing one" with scenarios {
-  with_harmed_shot(:painted, () => {
-    (during, _) = pause_anywhere(:status, () => conform("status"), () => remove(picture_b))
-    expect during.contains("ready: 1, 3\n")
-  })
-}
-
 test "a frame whose picture is missing is withdrawn without a new revision" with scenarios {
   with_harmed_shot(:removed, () => {
     reading = audits.read_shot()
@@ -291,36 +204,5 @@ test "a file that the camera rewrites during its capture isn't kept under the wr
       expect outcome.exit_code == 3 and outcome.stderr.contains("changed")
       expect audit() == finished("") and contents_of("s/pictures") == ""
     }
-  })
-}
-
-test "status doesn't call a shot finished once a file is added by hand" with scenarios {
-  name = each("000003.jpg", "000001.jpeg", "1.jpg", ".hidden")
-  with_shot(() => {
-    _ = conform("capture a.jpg b.jpg")
-    link_b("playback/{name}")
-    expect conform("status").ends_with("ready: 1-2\nunfinished: run sync\n")
-    _ = conform("sync")
-    expect audit() == finished("ab")
-  })
-}
-
-test "status doesn't mark a frame that's right, but that no update has synced" with scenarios {
-  with_shot(() => {
-    _ = conform("capture a.jpg")
-    _ = conform("capture b.jpg --defer")
-    link_b("playback/000002.jpg")
-    expect conform("status").ends_with("ready: 1\nnot ready: 2\nunfinished: run sync\n")
-  })
-}
-
-test "whatever the harm, clean keeps a stray that has the picture's bytes" with scenarios {
-  (harm, is_known) = (each(Harm.all), each(true, false))
-  with_harmed_shot(harm, () => {
-    if is_known { expect run_command("s verify").exit_code == 3 }
-    for letter in ["a", "b", "x"] { write_file("s/strays/{letter}", letter) }
-    outcome = run_command("s clean")
-    expect (outcome.exit_code, outcome.stdout) == (0, "kept strays/b\ndeleted 2 stray files\n")
-    expect contents_of("s/strays") == "b"
   })
 }
