@@ -161,7 +161,8 @@ test "going back to a lost picture saves the edit, and says that it's unfinished
   })
 }
 
-test "the ticket's example" with scenarios {
+test "an old shot can be edited, undone, restored and redone, and its history lists each step"
+    with scenarios {
   with_old_shot(() => {
     expect conform("cut 3-4") == "edit 2 (cut 3-4): 4 frames\nlinked 4, removed 0\n"
     expect conform("pin 3 Oh!") == "edit 3 (pin 3): 4 frames\nlinked 0, removed 0\n"
