@@ -55,9 +55,9 @@ None.
 - shot.json learns of changes made by hand at the next edit, `sync` or `verify`. `status` sees them
   at once, apart from those that only `verify` finds.
 - An unreadable picture is sound again once a later run can read it.
-- A lookup counts as failed if the disk reports an error or denies access. Capturing such a
-  picture's bytes again only mends it if the disk lets its file be moved to strays/. If not, the
-  command says so, and saves the edit all the same.
+- A lookup counts as failed if the disk reports an error or denies access. Such a picture can only
+  be recaptured if the disk lets its file be moved to strays/. If not, the command says so, and
+  saves the edit all the same.
 - A file in playback/ that can't be looked up doesn't fail `verify`, `status` or a deferred edit.
 - A .next-frame that can't be looked up is left, and named on standard error. The update can still
   finish, but each wrong frame is missing for a moment before it's linked again.

@@ -128,7 +128,7 @@ fn with_stranded_picture(scene: fn()) {
   })
 }
 
-test "the last copy of a captured picture is kept until the picture is restored" with scenarios {
+test "the last copy of a captured picture is kept until the picture is recaptured" with scenarios {
   with_stranded_picture(() => {
     for deleted in [2, 0] {
       expect run_command("s clean") == CommandResult {

@@ -72,9 +72,9 @@ pub fn run(place: cli.File, command: Command, is_deferred: Bool) {
   claim before manifest.save(_, now) {
     every manifest.load(_) returned was {
       now.shot.pictures.size == was.shot.pictures.size
-        or any pictures.keep(_, shot, _, ids, listed) returned _ {
+        or any pictures.keep(_, shot, _, ids, saved_ids) returned _ {
           rules.is_same_edit(shot, now.shot)
-            and listed.all(id => Int(id) <= was.shot.pictures.size)
+            and saved_ids.all(id => Int(id) <= was.shot.pictures.size)
             and every at in was.shot.pictures.size..shot.pictures.size {
               ids.has(edits.PictureId(at + 1))
             }
@@ -87,7 +87,7 @@ pub fn run(place: cli.File, command: Command, is_deferred: Bool) {
   }
 
   // A refused edit saves nothing, and captures nothing.
-  claim if fails Refusal(_) | edits.Misfit(_) | pictures.Unusable(_) | history.Absent(_) {
+  claim if fails Refusal(_) | edits.OutOfRange(_) | pictures.Unusable(_) | history.Absent(_) {
     manifest.save never called and pictures.keep never called
   }
 

@@ -17,9 +17,10 @@ pub type Edit =
 // frame, counting from 0, that an edit added.
 pub data FrameId { added_by: Size, nth: Size }
 
-pub type Misfit = no_such_frame(frame: Int, length: Int) | too_long
+// Why an edit is refused for its frame numbers.
+pub type OutOfRange = no_such_frame(frame: Int, length: Int) | too_long
 
-pub Misfit is Shown {
+pub OutOfRange is Shown {
   fn text(self) -> Text {
     match self {
       :no_such_frame(frame, length) =>
@@ -243,7 +244,7 @@ pub fn new_length(change: Edit, length: Size) -> Size {
   match change {
     :insert(at, pictures, exposures, cut) => {
       if at != length + 1 { check_frame(at, length) }
-      if pictures.size > max_frames / exposures { fail Misfit.too_long }
+      if pictures.size > max_frames / exposures { fail OutOfRange.too_long }
       spliced_length(length, added_count(change), cut)
     }
     :hold(frame, extra, cut) => {
@@ -266,12 +267,12 @@ pub fn new_length(change: Edit, length: Size) -> Size {
 fn spliced_length(length: Size, added: Size, cut: Span?) -> Size {
   if cut is some(span) { check_frame(span.last, length) }
   total = length + added - (cut?.length() else 0)
-  if total > max_frames { fail Misfit.too_long }
+  if total > max_frames { fail OutOfRange.too_long }
   total
 }
 
 pub fn check_frame(frame: Int, length: Int) {
-  if not (1 <= frame <= length) { fail Misfit.no_such_frame(frame, length) }
+  if not (1 <= frame <= length) { fail OutOfRange.no_such_frame(frame, length) }
 }
 
 fn added_count(change: Edit) -> Size {

@@ -41,11 +41,11 @@ test "an edit can't name a frame past the end" {
     :move(span("5"), 1),
     :move(span("1-3"), 3),
   )
-  expect applied("abc", change) fails Misfit.no_such_frame(5, 3)
+  expect applied("abc", change) fails OutOfRange.no_such_frame(5, 3)
 }
 
 test "the last six-digit frame is allowed, and no more" {
   expect applied("a", :hold(1, 999_998, none)).size == 999_999
-  expect applied("a", :hold(1, 999_999, none)) fails Misfit.too_long
-  expect applied("", :insert(1, ids("ab"), 500_000, none)) fails Misfit.too_long
+  expect applied("a", :hold(1, 999_999, none)) fails OutOfRange.too_long
+  expect applied("", :insert(1, ids("ab"), 500_000, none)) fails OutOfRange.too_long
 }

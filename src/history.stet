@@ -21,7 +21,9 @@ pub data Origin { revision: Size, description: Text, timeline: Timeline }
 
 // Each entry has the next revision.
 pub type History { pub readonly origin: Origin, pub readonly entries: List<Entry> = [] }
+  // The latest revision has to be a Size too, and the largest Size is 1 << 56.
   claim @origin.revision + @entries.size <= 1 << 56
+
   claim every at, entry in @entries {
     entry.action.looks_back(@origin.revision, @origin.revision + at)
   }
@@ -249,11 +251,11 @@ fn History.stacks(self) -> Stacks {
   for revision in @origin.revision + 1..@latest() + 1 {
     match @entry(revision).action {
       :undo(target) => {
-        if standing.pop() != target { fail misfit(revision) }
+        if standing.pop() != target { fail damage_at(revision) }
         undone.push(target)
       }
       :redo(target) => {
-        if undone.pop() != target { fail misfit(revision) }
+        if undone.pop() != target { fail damage_at(revision) }
         standing.push(target)
       }
       :change(_) | :pin(_) | :unpin(_) | :restore(_) => {
@@ -272,7 +274,7 @@ pub fn History.timeline_at(self, revision: Size) -> Timeline {
 
   claim if succeeds { @gives(revision, result) }
 
-  Timeline.of(@pins_at(revision), @frames_at(revision)) else fail misfit(revision)
+  Timeline.of(@pins_at(revision), @frames_at(revision)) else fail damage_at(revision)
 }
 
 fn History.frames_at(self, revision: Size) -> List<PictureId> {
@@ -286,7 +288,7 @@ fn History.frames_at(self, revision: Size) -> List<PictureId> {
     invariant frames == @frames_after(steps.get(at) else @origin.revision)
 
     if @entry(step).action is :change(change) {
-      edits.apply(edit frames, change) catch _ { fail misfit(step) }
+      edits.apply(edit frames, change) catch _ { fail damage_at(step) }
     }
   }
 
@@ -304,8 +306,8 @@ fn History.pins_at(self, revision: Size) -> List<Pin> {
     invariant pins == @pins_after(steps.get(at) else @origin.revision)
 
     match @entry(step).action {
-      :pin(pin) => timeline.add_pin(edit pins, pin) catch _ { fail misfit(step) }
-      :unpin(frame) => timeline.remove_pin(edit pins, frame) catch _ { fail misfit(step) }
+      :pin(pin) => timeline.add_pin(edit pins, pin) catch _ { fail damage_at(step) }
+      :unpin(frame) => timeline.remove_pin(edit pins, frame) catch _ { fail damage_at(step) }
       :change(_) | :undo(_) | :redo(_) | :restore(_) => {}
     }
   }
@@ -325,7 +327,7 @@ pub fn History.ids_at(self, revision: Size) -> List<FrameId> {
     invariant ids == @ids_after(steps.get(at) else @origin.revision)
 
     if @entry(step).action is :change(change) {
-      edits.follow(edit ids, change, step) catch _ { fail misfit(step) }
+      edits.follow(edit ids, change, step) catch _ { fail damage_at(step) }
     }
   }
 
@@ -369,7 +371,7 @@ fn History.basis(self, part: Part, revision: Size) -> Size {
 pub fn History.check(self, picture_count: Size) {
   start = @origin.timeline.frames
   if start.size > max_frames or not are_listed(start, picture_count) {
-    fail misfit(@origin.revision)
+    fail damage_at(@origin.revision)
   }
 
   _ = @stacks()
@@ -383,7 +385,7 @@ pub fn History.check(self, picture_count: Size) {
       :undo(_) | :redo(_) | :restore(_) => true
     }
 
-    if not is_sound { fail misfit(@origin.revision + at + 1) }
+    if not is_sound { fail damage_at(@origin.revision + at + 1) }
   }
 }
 
@@ -403,7 +405,7 @@ pub fn History.lengths(self) -> List<Size> {
     length = lengths[@basis(:frames, revision) - @origin.revision]
     lengths.push(
       if @entry(revision).action is :change(change) {
-        edits.new_length(change, length) catch _ { fail misfit(revision) }
+        edits.new_length(change, length) catch _ { fail damage_at(revision) }
       } else {
         length
       }
@@ -413,6 +415,6 @@ pub fn History.lengths(self) -> List<Size> {
   lengths
 }
 
-pub fn misfit(revision: Int) -> Damage {
+pub fn damage_at(revision: Int) -> Damage {
   Damage { reason: "edit {revision} in its history doesn't fit" }
 }

@@ -119,7 +119,7 @@ pub fn main() -> u8 {
     return match e {
       update.Occupied(reason) => stop(:refused, "{reason}")
       Refusal(reason) => stop(:refused, "{reason}")
-      edits.Misfit(reason) => stop(:refused, "{reason}")
+      edits.OutOfRange(reason) => stop(:refused, "{reason}")
       history.Absent(reason) => stop(:refused, "{reason}")
       pictures.Unusable(reason) => stop(:refused, "{reason}")
       manifest.Damaged(reason) => stop(:failed, "{reason}")

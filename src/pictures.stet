@@ -183,15 +183,15 @@ pub fn identify(source: cli.File, file_type: FileType) -> Picture {
   Picture { source: name, sha256: digest_of(contents) }
 }
 
-// Copies in each source as the picture at the same place in `ids`. That also restores a picture
-// that's missing, altered or unreadable. They're all durable after `sync`. `listed` has the
-// pictures that shot.json has already.
+// Copies in each source as the picture at the same place in `ids`. That also recaptures a picture
+// that's missing, altered or unreadable. They're all durable after `sync`. `saved_ids` has the
+// pictures that shot.json lists already.
 pub fn keep(
   folder: io.Folder,
   shot: Shot,
   sources: [cli.File],
   ids: [PictureId],
-  listed: [PictureId],
+  saved_ids: [PictureId],
 ) {
   require sources.size == ids.size
 
@@ -200,7 +200,7 @@ pub fn keep(
   claim if succeeds {
     every id in ids {
       is_intact(_, path_of(shot, id), shot.picture(id).sha256) returned true
-        or (listed.has(id)
+        or (saved_ids.has(id)
           and lookups.look_up(_, path_of(shot, id), :any_error) returned :failed(_))
         or io.Folder.save_new(path: path_of(shot, id)) returned _
     }
@@ -231,7 +231,7 @@ pub fn keep(
     contents = read_source(sources[at])
     if digest_of(contents) != digest { fail io.error(sources[at].path(), :changed) }
     occupant = lookups.look_up(folder, path, :any_error)
-    if occupant is :failed(e) and not listed.has(id) { fail e }
+    if occupant is :failed(e) and not saved_ids.has(id) { fail e }
 
     {
       if occupant is not :missing { strays.set_aside(folder, [path]) }
@@ -244,17 +244,18 @@ pub fn keep(
   }
 }
 
-// Deletes the hidden drafts of killed saves. One from a restore may be its picture's last copy, so
-// they stay while any of the `listed` pictures is lost.
-pub fn clear_drafts(folder: io.Folder, path: Path, shot: Shot, listed: [PictureId]) {
+// Deletes the hidden drafts of killed saves. One from a recapture may be its picture's last copy,
+// so they stay while any picture in `saved_ids` is lost. `path` names the same folder as `folder`,
+// because `remove_temps` only takes a Path, and an open Folder can't give one.
+pub fn clear_drafts(folder: io.Folder, path: Path, shot: Shot, saved_ids: [PictureId]) {
   claim before file_changes.remove_temps(_) {
-    last take_stock returned stock and listed.all(id => stock.has(id))
+    last take_stock returned stock and saved_ids.all(id => stock.has(id))
   }
 
   if not folder.list_names(folder_name).any(name => file_trees.is_unfinished(name)) { return }
   var checked = copy shot
   stock = take_stock(folder, edit checked)
-  if listed.all(id => stock.has(id)) { _ = file_changes.remove_temps("{path}/{folder_name}") }
+  if saved_ids.all(id => stock.has(id)) { _ = file_changes.remove_temps("{path}/{folder_name}") }
 }
 
 pub fn sync(folder: io.Folder) { folder.sync(folder_name) }

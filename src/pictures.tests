@@ -8,7 +8,8 @@ import ./sweeps { kill_anywhere, pause_anywhere }
 
 const digits = ascii_set("0123456789")
 
-test "a frame that's the last link to its picture is set aside, and restores it" with scenarios {
+test "a frame that's the last link to its picture is set aside, and can be recaptured"
+    with scenarios {
   with_shot(() => {
     _ = conform("capture a.jpg b.jpg")
     remove(picture_b)
@@ -110,7 +111,7 @@ fn is_set_aside(letter: Str) -> Bool {
   names_in("s/strays").any(number => contents_of("s/strays/{number}").contains(letter))
 }
 
-test "whatever fails, restoring a picture loses nothing, and can be tried again" with scenarios {
+test "whatever fails, recapturing a picture loses nothing, and can be tried again" with scenarios {
   set_time_limit(120s)
   (harm, is_known) = (each(Harm.all), each(true, false))
   with_harmed_shot(harm, () => {
@@ -128,13 +129,13 @@ test "whatever fails, restoring a picture loses nothing, and can be tried again"
   })
 }
 
-test "a run doesn't trust a picture that a killed restore left unsynced" with scenarios {
+test "a run doesn't trust a picture that a killed recapture left unsynced" with scenarios {
   (harm, next) = (each(Harm.removed, :painted), each("verify", "sync"))
   with_harmed_shot(harm, () => {
     _ = kill_anywhere(:change, "reshoot 2 b.jpg")
-    is_restored = run_command("s {next}").exit_code == 0
+    is_recaptured = run_command("s {next}").exit_code == 0
     power_loss()
-    _ = audit(lost: if is_restored { "" } else { "b" })
+    _ = audit(lost: if is_recaptured { "" } else { "b" })
 
     // The last copy of the picture, or the painted one, is still somewhere.
     in_place = contents_of("s/pictures") + contents_of("s/playback")

@@ -60,9 +60,9 @@ spec fn Playback.accounts_for(self, entries: [io.Entry], shot: Shot, stock: Stoc
 pub fn survey(folder: io.Folder, shot: Shot, stock: Stock) -> Playback {
   // Each link that it reports was listed, and all else that was listed is foreign.
   claim if succeeds {
-    last list returned listed
-      and result.accounts_for(listed.entries, shot, stock)
-      and result.unknown == listed.unknown
+    last list returned listing
+      and result.accounts_for(listing.entries, shot, stock)
+      and result.unknown == listing.unknown
   }
 
   Listing { entries, unknown } = list(folder)
@@ -88,11 +88,11 @@ data Listing { entries: List<io.Entry> = [], unknown: lookups.Failures = Map() }
 fn list(folder: io.Folder) -> Listing {
   claim if succeeds {
     if io.Folder.list returned _ {
-      last io.Folder.list(_, listed) returned entries
-        and listed == folder_name
+      last io.Folder.list(_, path) returned entries
+        and path == folder_name
         and result.entries == entries
     } else if look_up_each called {
-      last look_up_each returned listed and identical(result, listed)
+      last look_up_each returned listing and identical(result, listing)
     } else {
       result.entries.is_empty()
     }

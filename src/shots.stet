@@ -92,7 +92,7 @@ pub fn Shot.perform(edit self, entry: Entry) {
 
     // Only a damaged history has an edit that moved a pinned frame.
     :undo(target) | :redo(target) => {
-      @timeline = @go_back(past) catch Refusal(_) { fail history.misfit(target) }
+      @timeline = @go_back(past) catch Refusal(_) { fail history.damage_at(target) }
     }
   }
 

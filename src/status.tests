@@ -34,7 +34,7 @@ test "status doesn't mark a frame that's right, but that no update has synced" w
   })
 }
 
-test "status works while a picture is being restored" with scenarios {
+test "status works while a picture is being recaptured" with scenarios {
   with_harmed_shot(:painted, () => {
     (during, _) = pause_anywhere(:status, () => conform("status"), () => conform("reshoot 2 b.jpg"))
     expect during.contains("ready: 1, 3\n") or during.contains("ready: 1-3\n")

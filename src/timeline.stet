@@ -48,7 +48,7 @@ pub fn Timeline.apply(edit self, change: Edit) {
   }
 
   // Any other edit that fits the shot is made.
-  claim (fails edits.Misfit(_)) == not edits.fits(change, (old @frames).size)
+  claim (fails edits.OutOfRange(_)) == not edits.fits(change, (old @frames).size)
   claim if succeeds { edits.is_outcome(old @frames, change, @frames) }
   claim if succeeds { @frames == edits.edited(old @frames, change) }
 
@@ -61,9 +61,11 @@ pub fn Timeline.apply(edit self, change: Edit) {
 
   claim if fails { @frames == old @frames }
 
-  before = edits.new_ids(0, @frames.size)
+  // These ids only have to tell the old frames from the new ones, so any two revisions will do.
+  (earlier_edit, this_edit) = (0, 1)
+  before = edits.new_ids(earlier_edit, @frames.size)
   var after = copy before
-  edits.follow(edit after, change, 1)
+  edits.follow(edit after, change, this_edit)
   check_pins(@pins, before, after)
   edits.apply(edit @frames, change)
 }

@@ -28,7 +28,7 @@ test "pins are kept in order, one to a frame, until they're taken off" {
   timeline.pin(1, "ah")
   expect timeline.pins.map(pin => pin.dialogue) == ["ah", "oh"]
   expect timeline.pin(3, "no") fails Refusal.already_pinned(_)
-  expect timeline.pin(6, "no") fails edits.Misfit.no_such_frame(6, 5)
+  expect timeline.pin(6, "no") fails edits.OutOfRange.no_such_frame(6, 5)
   expect timeline.unpin(2) fails Refusal.not_pinned(2)
   timeline.unpin(3)
   expect timeline.apply(:cut(span(2, 3))) succeeds

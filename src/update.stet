@@ -70,15 +70,15 @@ pub fn Job.change(
   folder = io.Folder.open_to_edit(@place.path())
   _lock = turns.wait(folder, @place.text())
   var shot = manifest.load(folder).shot
-  listed = shot.picture_ids()
+  saved_ids = shot.picture_ids()
   ids = shot.register(sources.map(source => pictures.identify(source, shot.file_type)))
   shot.perform(choose(shot, ids)) catch history.Damage(e) {
     fail manifest.damaged(folder, e.reason)
   }
 
   folder.make_folders(pictures.folder_name)
-  pictures.clear_drafts(folder, @place.path(), shot, listed)
-  pictures.keep(folder, shot, sources, ids, listed)
+  pictures.clear_drafts(folder, @place.path(), shot, saved_ids)
+  pictures.keep(folder, shot, sources, ids, saved_ids)
   conform(folder, shot, @is_deferred)
 }
 

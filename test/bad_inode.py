@@ -51,7 +51,7 @@ assert marks() == ([(3, 3)], False) and shown() == "aac"
 conform("s", "sync")
 assert marks() == ([(1, 3)], True) and shown() == "bbc"
 
-# Capturing the picture again restores it if the disk lets its file be moved, and is saved if not.
+# The picture is recaptured if the disk lets its file be moved, and the edit is saved either way.
 outcome = with_faults("insert 1 a.jpg", bad[:1])
 assert outcome.returncode == 4 and "isn't restored" in outcome.stderr, outcome
 assert marks() == ([(2, 4)], False)
