@@ -183,7 +183,8 @@ fn conform(folder: io.Folder, take shot: Shot, is_deferred: Bool) {
 fn relink(folder: io.Folder, shot: Shot, stock: pictures.Stock, edit shown: Playback) {
   // A frame that was found right, and so is marked ready, is left alone.
   claim before Playback.link(_, _, _, touched) {
-    not plan.matches(shot.timeline.frames, old shown.links, touched)
+    1 <= touched <= shot.timeline.frames.size
+      and not plan.matches(shot.timeline.frames, old shown.links, touched)
   }
 
   claim before Playback.unlink(_, _, _, touched) {
