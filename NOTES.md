@@ -23,6 +23,8 @@ None.
 10. A file that the disk can't look up is never marked ready by an update or `verify`, and doesn't
     hold up the other frames.
 
+The limits in README.md name the rare cases in which today's program falls short of these.
+
 ## Other rules
 ### Shots and pictures
 - `init` refuses a folder that has anything named shot.json, pictures, playback or strays. It syncs
@@ -74,14 +76,3 @@ None.
   or listed is named on standard error, and isn't a failure.
 - A power cut doesn't bring back the strays that a successful `clean` deleted itself. It can bring
   back those that a killed `clean` deleted, even once a later one has succeeded.
-
-### Limits
-- A picture that's changed in place and keeps its size and time, or that becomes unreadable, stays
-  ready until `verify` reads it.
-- A picture can't fill more frames than the disk allows links to one file (about 65,000 on ext4).
-  Such an edit is saved, and stays unfinished until it's shortened. Near that limit, a wrong frame
-  may be missing for a while before it's linked again.
-- If you copy or move a shot, run the system's `sync`, or a power cut may take its folder away.
-- pictures/ and playback/ have to be real folders on one disk, and not symbolic links.
-- A file that another program adds while `clean` runs may be left without being named. A disk
-  mounted in strays/ is emptied too.
